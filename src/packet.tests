@@ -1,0 +1,21 @@
+// Expects 16,000 connections to fill 16 buckets to within a tenth of an equal share.
+fn expect_even_spread(connection: fn(Int) -> Connection) {
+  var counts = [0; 16]
+  for i in 0..16_000 { counts[connection(i).bucket(16)] += 1 }
+  expect counts.all(count => 900 <= count <= 1100)
+}
+
+test "connections that differ in just one field spread over the buckets" {
+  base = Connection { subscriber: 1, server: 2, subscriber_port: 3, server_port: 4 }
+  expect_even_spread(i => Connection { ..base, subscriber: u32(i) })
+  expect_even_spread(i => Connection { ..base, server: u32(i) })
+  expect_even_spread(i => Connection { ..base, subscriber_port: u16(i) })
+  expect_even_spread(i => Connection { ..base, server_port: u16(i) })
+}
+
+test first_owner {
+  0, 3      => 0
+  2, 3      => 2
+  4, 3      => 1
+  65_535, 1 => 0
+}

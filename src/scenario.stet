@@ -1,0 +1,29 @@
+// The settings of a simulation. They're the same for each policy that's compared.
+import cli
+import ./packet { BucketCount, WorkerCount }
+
+// The byte total of the longest run still fits in an Int.
+pub type PacketCount = Int where 1 <= it <= 1_000_000_000_000_000
+
+// Subscribers have four connections each, and an address in 100.64.0.0/10.
+pub type ConnectionCount = Int where 1 <= it <= 1 << 24
+
+// In each pattern, some busy connections carry a share of the packets, and the rest is spread over
+// all connections. The run is cut into phases, and each phase has its own busy connections.
+pub table Pattern | busy_count: Int | busy_percent: Int | phases: Int {
+  even            | 1               | 0                 | 1
+  hotspot         | 32              | 60                | 1
+  shifting        | 32              | 60                | 10
+  elephant        | 1               | 60                | 1
+}
+
+pub data Scenario {
+  traffic: Pattern = :shifting,           // the pattern of traffic
+  packets: PacketCount = 5_000_000,       // packets to send
+  connections: ConnectionCount = 10_000,  // connections to make up
+  seed: Int = 1,                          // the same seed makes the same traffic
+  workers: WorkerCount = 3,               // worker threads, besides the dispatcher's
+  buckets: BucketCount = 256,             // buckets that connections are hashed into
+}
+
+Scenario is cli.Cli { traffic as "--traffic" }

@@ -1,0 +1,100 @@
+// Makes up subscriber traffic, and keeps its own record of what each connection has sent.
+import hint
+import random
+import ./packet { Connection, Packet, PacketSize, WorkerId }
+import ./packet { first_owner, max_packet_size, min_packet_size }
+import ./scenario { Scenario }
+
+const first_subscriber: u32 = 0x6440_0000  // 100.64.0.0, the block that's kept for providers
+const first_server: u32 = 0xc612_0000      // 198.18.0.0/15, the block that's kept for benchmarks
+const server_count = 1 << 17
+const first_subscriber_port = 49_152
+const connections_per_subscriber = 4
+
+const busy_slots = 1024
+
+// Three packets in eight are acknowledgments, one is of middling size, and four are full.
+const sizes: List<PacketSize> = List.filled_by(256, i => match i {
+  0..=95 => u16(min_packet_size + i / 4)
+  96..=127 => u16(200 + (i - 96) * 37)
+  else => u16(max_packet_size)
+})
+
+pub data Sender { connection: Connection, packets: Int = 0, bytes: Int = 0 }
+
+pub type Traffic {
+  scenario: Scenario,
+  rng: random.Rng,
+  pub readonly senders: List<Sender>,
+
+  // Positions in `senders`. The busier a connection is, the more slots it has.
+  busy: [u32; busy_slots] = [0; busy_slots],
+
+  // A packet is from a busy connection if a random 14-bit number is below this.
+  busy_below: u64,
+  left_in_phase: Int = 0,
+}
+
+pub fn Traffic.new(scenario: Scenario) -> Traffic {
+  var rng = random.new(scenario.seed), senders = List<Sender>()
+  for i in 0..scenario.connections {
+    connection = Connection {
+      subscriber: first_subscriber + u32(i / connections_per_subscriber),
+      subscriber_port: u16(first_subscriber_port + i % connections_per_subscriber),
+      server: first_server + u32(rng.below(server_count)),
+      server_port: 443,
+    }
+
+    senders.push(Sender { connection })
+  }
+
+  Traffic { scenario, rng, senders, busy_below: u64(scenario.traffic.busy_percent * 0x4000 / 100) }
+}
+
+pub fn Traffic.next_packet(edit self) -> Packet {
+  if @left_in_phase == 0 { @begin_phase() }
+  @left_in_phase -= 1
+
+  // One draw makes all four choices. Both senders are worked out so that choosing needs no branch.
+  draw = @rng.next()
+  size = sizes[draw & 0xff]
+  busy_sender = u64(@busy[(draw >> 8) % busy_slots])
+  is_busy = (draw >> 18) & 0x3fff < @busy_below
+  any_sender = ((draw >> 32) * u64(@scenario.connections)) >> 32
+
+  edit sender = @senders[if is_busy { busy_sender } else { any_sender }]
+  sequence = sender.packets
+  sender.packets += 1
+  sender.bytes += size
+  Packet { connection: sender.connection, size, sequence }
+}
+
+// The busiest connection gets twice the packets of the second, three times the third's, and so on.
+fn Traffic.begin_phase(edit self) {
+  hint.no_inline()
+  chosen = @choose_busy_senders()
+  weights = List.filled_by(chosen.size, rank => 1.0 / F64(rank + 1))
+  for slot in 0..busy_slots {
+    @busy[slot] = chosen[@rng.weighted(weights) else panic("a phase has a busy connection")]
+  }
+
+  @left_in_phase = @scenario.packets.ceil_div(@scenario.traffic.phases)
+}
+
+// Chooses connections that all start out on one worker, which is the bad luck that overloads it.
+fn Traffic.choose_busy_senders(edit self) -> List<u32> {
+  start = @rng.below(@senders.size)
+  unlucky_worker = @first_worker_of(start)
+  var chosen = List<u32>()
+  for offset in 0..@senders.size {
+    sender = (start + offset) % @senders.size
+    if @first_worker_of(sender) == unlucky_worker { chosen.push(u32(sender)) }
+    if chosen.size == @scenario.traffic.busy_count { break }
+  }
+
+  chosen
+}
+
+fn Traffic.first_worker_of(self, sender: Int) -> WorkerId {
+  first_owner(@senders[sender].connection.bucket(@scenario.buckets), @scenario.workers)
+}
