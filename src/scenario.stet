@@ -24,6 +24,7 @@ pub data Scenario {
   seed: Int = 1,                          // the same seed makes the same traffic
   workers: WorkerCount = 3,               // worker threads, besides the dispatcher's
   buckets: BucketCount = 256,             // buckets that connections are hashed into
+  work: u8 = 1,                           // times that a worker reads each payload
 }
 
 Scenario is cli.Cli { traffic as "--traffic" }

@@ -1,0 +1,32 @@
+const ann = Connection { subscriber: 1, server: 9, subscriber_port: 1, server_port: 443 }
+const bo = Connection { ..ann, subscriber_port: 2 }
+
+fn usage_after(sequences: [Int], passes: u8 = 1) -> Usage {
+  var bucket = Bucket.new()
+  for sequence in sequences {
+    bucket.record(Packet { connection: ann, size: 100, sequence }, passes)
+  }
+
+  bucket.connections.get(ann) else panic("no packet was sent")
+}
+
+test "each connection has its own totals" {
+  var bucket = Bucket.new()
+  bucket.record(Packet { connection: ann, size: 64, sequence: 0 }, 1)
+  bucket.record(Packet { connection: bo, size: 700, sequence: 0 }, 1)
+  bucket.record(Packet { connection: ann, size: 1500, sequence: 1 }, 1)
+  expect bucket.connections.get(ann) is some(Usage { packets: 2, bytes: 1564, out_of_order: 0, .. })
+  expect bucket.connections.get(bo) is some(Usage { packets: 1, bytes: 700, out_of_order: 0, .. })
+}
+
+test "a packet that's swapped, skipped or repeated is noticed" {
+  expect usage_after([0, 1, 2, 3]).out_of_order == 0
+  expect usage_after([0, 2, 1, 3]).out_of_order == 3
+  expect usage_after([1, 2]).out_of_order == 1
+  expect usage_after([0, 0, 1]).out_of_order == 1
+}
+
+test "the checksum depends on the order and on the passes" {
+  expect usage_after([0, 1]).checksum != usage_after([1, 0]).checksum
+  expect usage_after([0, 1], passes: 1).checksum != usage_after([0, 1], passes: 2).checksum
+}

@@ -1,0 +1,75 @@
+// A worker keeps the state of the buckets that it owns, and acts on its messages in order.
+import ./bucket { Bucket }
+import ./packet { BucketId, Packet, WorkerId, first_owner }
+import ./scenario { Scenario }
+
+// Follows a bucket's last packets through its old owner's queue. `sent` is when the move began.
+pub data Marker { bucket: BucketId, sent: MonotonicTime }
+
+// A bucket's state, on its way from one worker to another.
+pub data Handover { marker: Marker, state: Bucket }
+
+pub type Message = packets(List<Packet>) | release(Marker) | adopt(Handover)
+
+pub type Worker {
+  pub readonly id: WorkerId,
+  passes: u8,
+
+  // There's an entry for every bucket, which is none unless this worker has its state.
+  pub readonly buckets: List<Bucket?>,
+
+  // The bytes that this worker has forwarded, whoever owns their buckets now.
+  pub readonly bytes: Int = 0,
+
+  // How long each bucket that it adopted took to get here.
+  pub readonly handover_delays: List<Duration> = [],
+}
+
+pub fn Worker.new(id: WorkerId, scenario: Scenario) -> Worker {
+  buckets = List<Bucket?>.filled_by(scenario.buckets, bucket => {
+    if first_owner(bucket, scenario.workers) == id { Bucket.new() } else { none }
+  })
+
+  Worker { id, passes: scenario.work, buckets }
+}
+
+// Passes packets to `leave` once they're counted. For a marker, it returns the bucket's state.
+pub fn Worker.handle(
+  edit self,
+  take message: Message,
+  now: MonotonicTime,
+  leave: fn([Packet]),
+) -> Handover? {
+  match take message {
+    :packets(batch) => {
+      @forward(batch)
+      leave(batch)
+    }
+    :release(marker) => return @release(marker)
+    :adopt(handover) => @adopt(handover, now)
+  }
+
+  none
+}
+
+fn Worker.forward(edit self, batch: [Packet]) {
+  for packet in batch {
+    edit bucket = @buckets[packet.connection.bucket(@buckets.size)]
+      else panic("a packet reached a worker that doesn't have its bucket")
+
+    bucket.record(packet, @passes)
+    @bytes += packet.size
+  }
+}
+
+fn Worker.release(edit self, marker: Marker) -> Handover {
+  state = @buckets[marker.bucket].take() else panic("a marker reached the wrong worker")
+  Handover { marker, state }
+}
+
+fn Worker.adopt(edit self, take handover: Handover, now: MonotonicTime) {
+  Handover { marker, state } = take handover
+  if @buckets[marker.bucket] is not none { panic("a worker was sent a bucket that it has") }
+  @buckets[marker.bucket] = state
+  @handover_delays.push(now - marker.sent)
+}
