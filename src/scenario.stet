@@ -18,13 +18,14 @@ pub table Pattern | busy_count: Int | busy_percent: Int | phases: Int {
 }
 
 pub data Scenario {
-  traffic: Pattern = :shifting,           // the pattern of traffic
-  packets: PacketCount = 5_000_000,       // packets to send
+  traffic: Pattern = :shifting,  // the pattern of traffic
+  packets: PacketCount = 5_000_000,  // packets to send
   connections: ConnectionCount = 10_000,  // connections to make up
-  seed: Int = 1,                          // the same seed makes the same traffic
-  workers: WorkerCount = 3,               // worker threads, besides the dispatcher's
-  buckets: BucketCount = 256,             // buckets that connections are hashed into
-  work: u8 = 1,                           // times that a worker reads each payload
+  seed: Int = 1,  // the same seed makes the same traffic
+  workers: WorkerCount = 3,  // worker threads, besides the dispatcher's
+  buckets: BucketCount = 256,  // buckets that connections are hashed into
+  work: u8 = 1,  // times that a worker reads each payload
+  cooldown: Size = 4,  // rounds that a bucket stays put after the one in which it moved
 }
 
 Scenario is cli.Cli { traffic as "--traffic" }
