@@ -12,15 +12,9 @@ pub table Policy | title: Str {
 // The patient policy puts up with a worker that's this far above the average load.
 const tolerated_percent = 5
 
-// Begins a round with each bucket's load, and returns the moves that it makes, in order. Each is
-// from the busiest worker to the idlest, once the earlier moves are counted.
-pub fn rebalance(
-  edit placement: Placement,
-  loads: [Load],
-  policy: Policy,
-  max_moves: Size,
-) -> List<Move> {
-  placement.begin_round(loads)
+// Makes this round's moves, and returns them in order. Each is from the busiest worker to the
+// idlest, once the earlier moves are counted.
+pub fn rebalance(edit placement: Placement, policy: Policy, max_moves: Size) -> List<Move> {
   var moves = List<Move>()
   while moves.size < max_moves {
     busiest = placement.worker_loads.find_max_by(load => load) else panic("there is a worker")

@@ -3,7 +3,8 @@ import ./scenario { Scenario }
 // Even buckets start on worker 0, and odd ones on worker 1.
 fn buckets_moved(policy: Policy, loads: [Load], max_moves: Size) -> List<Int> {
   var placement = Placement.new(Scenario { workers: 2, buckets: loads.size })
-  rebalance(edit placement, loads, policy, max_moves).map(move => Int(move.bucket))
+  placement.begin_round(loads)
+  rebalance(edit placement, policy, max_moves).map(move => Int(move.bucket))
 }
 
 test buckets_moved {
@@ -42,7 +43,8 @@ test "over many rounds, every move helps and none is too soon" (
   var placement = Placement.new(Scenario { workers, buckets: 8, cooldown })
   var owners = List.filled_by(8, bucket => bucket % workers), resting_until = [0; 8]
   for round, window in windows {
-    for move in rebalance(edit placement, window.map(load => Load(load)), policy, 5) {
+    placement.begin_round(window.map(load => Load(load)))
+    for move in rebalance(edit placement, policy, 5) {
       before = plain_loads(owners, window, workers)
       expect move.from == owners[move.bucket] and move.load == window[move.bucket]
       owners[move.bucket] = move.to

@@ -11,7 +11,7 @@
 // worker's messages in that order.
 import ./packet { BucketId, Packet, WorkerId, first_owner }
 import ./placement { Load }
-import ./scenario { BatchSize, Scenario }
+import ./scenario { Positive, Scenario }
 import ./worker { Handover, Marker, Message }
 
 // While a bucket is crossing, `owner` is its new owner and `held` isn't none.
@@ -20,7 +20,7 @@ type Route { owner: WorkerId, held: List<Packet>? = none }
 pub data Delivery { to: WorkerId, message: Message }
 
 pub type Dispatcher {
-  batch_size: BatchSize,
+  batch_size: Positive,
   routes: List<Route>,
 
   // Each worker's unfinished batch.

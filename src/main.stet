@@ -1,21 +1,21 @@
 // flowmove [OPTIONS]
 //
-// Makes up traffic, and shows how it falls on the workers.
+// Runs the same traffic under each policy.
 import cli
-import ./packet { first_owner }
+import io
+import ./balancer { Policy }
+import ./gateway
 import ./scenario { Scenario }
-import ./traffic { Traffic }
 
 fn main() -> u8 {
   scenario = cli.read<Scenario>("flowmove") catch e { return cli.report(e) }
-  var traffic = Traffic.new(scenario), loads = List.filled(scenario.workers, 0)
-  for _ in 0..scenario.packets {
-    packet = traffic.next_packet()
-    loads[first_owner(packet.connection.bucket(scenario.buckets), scenario.workers)] += packet.size
-  }
+  for policy in Policy.all {
+    outcome = gateway.run(scenario, policy, _ => {}, (_, _) => {}) catch e {
+      return io.report(3, "flowmove: the system refused a thread for worker {e.worker}")
+    }
 
-  for worker, bytes in loads {
-    Console.print("worker {worker}: {bytes.with_commas()} bytes")
+    Console.print("{policy.title}: {outcome.imbalance.overall().to_fixed(2)} in {outcome.elapsed}")
+    if not outcome.audit.is_clean() { return io.report(1, "flowmove: the audit failed") }
   }
 
   0

@@ -1,0 +1,103 @@
+import ./placement { Load }
+import ./scenario { Pattern }
+
+// What the outside world sees, in the order that it happens.
+locked port Witness = Sightings { see_move, see_packets, moves, packets }
+
+type Sightings { moved: List<Move> = [], left: List<Packet> = [] }
+
+fn Sightings.see_move(edit self, move: Move) { @moved.push(move) }
+fn Sightings.see_packets(edit self, batch: [Packet]) { @left.extend(batch) }
+fn Sightings.moves(self) -> List<Move> { @moved }
+fn Sightings.packets(self) -> List<Packet> { @left }
+
+// Runs the threads, and compares them with a plain version that has no queues, batches or markers.
+// Returns the number of moves.
+fn expect_same_as_plain(scenario: Scenario, policy: Policy) -> Int {
+  (outcome, moves, left) = with Witness = Sightings {} {
+    ran = run(
+      scenario,
+      policy,
+      move => Witness.see_move(move),
+      (_, batch) => Witness.see_packets(batch),
+    )
+
+    (ran, Witness.moves(), Witness.packets())
+  }
+
+  var traffic = Traffic.new(scenario), placement = Placement.new(scenario)
+  var plain_moves = List<Move>(), worker_bytes = List.filled(scenario.workers, 0)
+  arrived = List.filled_by(scenario.packets, _ => traffic.next_packet())
+  for window in arrived.chunks(scenario.window) {
+    if placement.round > 0 {
+      plain_moves.append(rebalance(edit placement, policy, scenario.moves))
+    }
+
+    var loads = List<Load>.filled(scenario.buckets, 0)
+    for packet in window {
+      bucket = packet.connection.bucket(scenario.buckets)
+      loads[bucket] += packet.size
+      worker_bytes[placement.buckets[bucket].owner] += packet.size
+    }
+
+    placement.begin_round(loads)
+  }
+
+  expect left.group_by(packet => packet.connection) == arrived.group_by(packet => packet.connection)
+  expect moves == plain_moves and outcome.handover_delays.size == moves.size
+  expect outcome.worker_bytes == worker_bytes
+  expect outcome.audit == Audit { packets: arrived.size, bytes: worker_bytes.sum() }
+  moves.size
+}
+
+const small = Scenario {
+  packets: 60,
+  connections: 99,
+  buckets: 12,
+  window: 10,
+  cooldown: 0,
+  work: 0,
+}
+
+test "in any order of the threads, even with the smallest queues, a run matches the plain one" {
+  scenario = Scenario { ..small, batch: each(1, 4), queue: each(1, 8) }
+  simulate(only: [], () => { expect expect_same_as_plain(scenario, :heaviest) >= 4 })
+}
+
+type Few = Int where 1 <= it <= 4
+type Many = Int where 1 <= it <= 300
+
+test "with any settings, a run matches the plain one" (
+  policy: Policy,
+  traffic: Pattern,
+  seed: Int,
+  packets: Many,
+  window: Many,
+  connections: Many,
+  buckets: Many,
+  batch: Many,
+  workers: Few,
+  queue_size: Few,
+  rest: Few,
+) {
+  scenario = Scenario {
+    traffic,
+    seed,
+    packets,
+    window,
+    connections,
+    buckets,
+    batch,
+    workers,
+    queue: queue_size,
+    cooldown: rest - 1,
+    work: 0,
+  }
+
+  _ = expect_same_as_plain(scenario, policy)
+}
+
+test "states that come back in the middle of a window release their packets in order" {
+  scenario = Scenario { ..small, packets: 900, window: 300, batch: 16, queue: 2 }
+  simulate(only: [], () => { expect expect_same_as_plain(scenario, :heaviest) >= 2 })
+}
