@@ -11,7 +11,7 @@ import ./dispatcher { Dispatcher }
 import ./imbalance { Imbalance }
 import ./packet { Packet, WorkerId }
 import ./placement { Move, Placement }
-import ./scenario { Scenario }
+import ./scenario { Positive, Scenario }
 import ./traffic { Traffic }
 import ./worker { Handover, Message, Worker }
 
@@ -74,7 +74,10 @@ locked port Threads = cores.Crew<Worker>
 
 type Inbox { messages: queue.Queue<Message> }
 
-fn Inbox.new(capacity: Size) -> Inbox { Inbox { messages: queue.Queue<Message>.new(capacity) } }
+// No list can outgrow `max_items`, so a larger capacity would act the same.
+fn Inbox.new(capacity: Positive) -> Inbox {
+  Inbox { messages: queue.Queue<Message>.new(min(capacity, Size.max_items())) }
+}
 
 fn Inbox.handle(
   edit self,

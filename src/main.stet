@@ -1,22 +1,33 @@
 // flowmove [OPTIONS]
 //
-// Runs the same traffic under each policy.
+// Runs the same traffic under each policy, and prints a report that compares them.
 import cli
 import io
 import ./balancer { Policy }
-import ./gateway
+import ./gateway { Outcome }
+import ./report { report }
 import ./scenario { Scenario }
 
+// Spreads made-up traffic over worker threads, and compares policies for moving it between them.
+data Options {
+  policies: List<Policy>,  // a policy to run; without any, all are compared
+  scenario: Scenario,
+}
+
+Options is cli.Cli { policies as "--policy NAME" }
+
 fn main() -> u8 {
-  scenario = cli.read<Scenario>("flowmove") catch e { return cli.report(e) }
+  options = cli.read<Options>("flowmove") catch e { return cli.report(e) }
+  var outcomes = List<Outcome>()
   for policy in Policy.all {
-    outcome = gateway.run(scenario, policy, _ => {}, (_, _) => {}) catch e {
+    if not options.policies.is_empty() and not options.policies.has(policy) { continue }
+    outcome = gateway.run(options.scenario, policy, _ => {}, (_, _) => {}) catch e {
       return io.report(3, "flowmove: the system refused a thread for worker {e.worker}")
     }
 
-    Console.print("{policy.title}: {outcome.imbalance.overall().to_fixed(2)} in {outcome.elapsed}")
-    if not outcome.audit.is_clean() { return io.report(1, "flowmove: the audit failed") }
+    outcomes.push(outcome)
   }
 
-  0
+  Console.print(report(options.scenario, outcomes).trim_end())
+  if outcomes.all(outcome => outcome.audit.is_clean()) { 0 } else { 1 }
 }

@@ -8,7 +8,6 @@ pub type PacketCount = Int where 1 <= it <= 1_000_000_000_000_000
 // Subscribers have four connections each, and an address in 100.64.0.0/10.
 pub type ConnectionCount = Int where 1 <= it <= 1 << 24
 
-pub type QueueSize = Size where it >= 1
 pub type Positive = Int where it >= 1
 
 // In each pattern, some busy connections carry a share of the packets, and the rest is spread over
@@ -28,7 +27,7 @@ pub data Scenario {
   workers: WorkerCount = 3,  // worker threads, besides the dispatcher's
   buckets: BucketCount = 256,  // buckets that connections are hashed into
   batch: Positive = 256,  // packets in a full batch
-  queue: QueueSize = 16,  // messages that fit in a worker's queue
+  queue: Positive = 16,  // messages that fit in a worker's queue
   work: u8 = 1,  // times that a worker reads each payload
   window: Positive = 20_000,  // packets between balancing rounds
   moves: Size = 4,  // the most moves in a round

@@ -1,0 +1,95 @@
+// Lays out the comparison of the policies.
+import unicode { Align }
+import ./audit { Audit }
+import ./gateway { Outcome }
+import ./scenario { Scenario }
+
+const bars = ['▁', '▂', '▃', '▄', '▅', '▆', '▇', '█']
+
+pub fn report(scenario: Scenario, outcomes: [Outcome]) -> Text {
+  [heading(scenario), comparison(outcomes), timelines(outcomes), audits(outcomes)].join("\n")
+}
+
+fn heading(scenario: Scenario) -> Text {
+  "{counted(scenario.packets, "packet")} of {scenario.traffic.name} traffic: "
+    + "{counted(scenario.connections, "connection")}, {counted(scenario.buckets, "bucket")}, "
+    + "{counted(scenario.workers, "worker")}\n"
+}
+
+fn counted(count: Int, noun: Str) -> Text {
+  "{count.with_commas()} {noun}{if count == 1 { "" } else { "s" }}"
+}
+
+fn comparison(outcomes: [Outcome]) -> Text {
+  var rows: List<List<Text>> = [
+    ["", "", "", "packets", "handover", "", "", "million", "% of bytes"],
+    ["policy", "imbalance", "moves", "held", "median", "99%", "longest", "packets/s", "by worker"],
+  ]
+
+  for outcome in outcomes {
+    delays = outcome.handover_delays.sorted()
+    rows.push([
+      outcome.policy.title,
+      outcome.imbalance.overall().to_fixed(2),
+      delays.size.with_commas(),
+      outcome.held_count.with_commas(),
+      delay_cell(delays, 50),
+      delay_cell(delays, 99),
+      delay_cell(delays, 100),
+      speed_cell(outcome),
+      shares_cell(outcome.worker_bytes),
+    ])
+  }
+
+  unicode.format_table(rows, [Align.left, :right, :right, :right, :right, :right, :right, :right])
+}
+
+// Shows the shortest delay that at least this percentage of the moves were within.
+fn delay_cell(sorted_delays: [Duration], percent: Int) -> Text {
+  if sorted_delays.is_empty() { return "-" }
+  "{sorted_delays[(sorted_delays.size * percent).ceil_div(100) - 1].micros().with_commas()} µs"
+}
+
+fn speed_cell(outcome: Outcome) -> Text {
+  if outcome.elapsed == 0s { return "-" }
+  (F64(outcome.audit.packets) / F64(outcome.elapsed.micros())).to_fixed(1)
+}
+
+fn shares_cell(worker_bytes: [Int]) -> Text {
+  total = F64(worker_bytes.sum())
+  worker_bytes.map(bytes => (100.0 * F64(bytes) / total).to_fixed(0)).join(" ")
+}
+
+// The policies share one scale, so that their lines can be compared.
+fn timelines(outcomes: [Outcome]) -> Text {
+  highest = outcomes.flat_map(outcome => outcome.imbalance.over_time()).max()
+    else panic("a run has a window")
+
+  // The scale reaches at least 2, or noise in even traffic would look like overload.
+  top = max(highest, 2.0)
+  rows = outcomes.map(outcome => {
+    var line = ""
+    for imbalance in outcome.imbalance.over_time() {
+      line.push_char(bars[((imbalance - 1.0) / (top - 1.0) * 7.0).round().to_int_clamped(0, 7)])
+    }
+
+    labeled(outcome, line)
+  })
+
+  "Imbalance is the busiest worker's load over the average. Over time, from ▁ 1.00 to "
+    + "█ {top.to_fixed(2)}:\n{unicode.format_table(rows, [])}"
+}
+
+fn audits(outcomes: [Outcome]) -> Text {
+  rows = outcomes.map(outcome => labeled(outcome, verdict(outcome.audit)))
+  "Audit of every connection:\n{unicode.format_table(rows, [])}"
+}
+
+fn verdict(audit: Audit) -> Text {
+  totals = "{counted(audit.packets, "packet")} and {counted(audit.bytes, "byte")}"
+  if audit.is_clean() { return "{totals}, in order and exact" }
+  "{totals}, FAILED: {counted(audit.out_of_order, "packet")} out of order, "
+    + counted(audit.wrong_totals, "wrong total")
+}
+
+fn labeled(outcome: Outcome, text: Str) -> List<Text> { [outcome.policy.title, text] }
