@@ -7,21 +7,36 @@ import ./balancer { Policy }
 import ./gateway { Outcome }
 import ./report { report }
 import ./scenario { Scenario }
+import ./trace { Printer, Trace, leave_lines, move_line }
 
 // Spreads made-up traffic over worker threads, and compares policies for moving it between them.
 data Options {
   policies: List<Policy>,  // a policy to run; without any, all are compared
   scenario: Scenario,
+  trace: Bool,  // print each move, and each packet as it leaves
 }
 
 Options is cli.Cli { policies as "--policy NAME" }
+
+fn run(options: Options, policy: Policy) -> Outcome {
+  with Trace = Printer {} {
+    gateway.run(
+      options.scenario,
+      policy,
+      move => if options.trace { Trace.print(move_line(policy, move)) },
+      (worker, batch) => if options.trace {
+        Trace.print(leave_lines(policy, worker, batch, options.scenario.buckets))
+      },
+    )
+  }
+}
 
 fn main() -> u8 {
   options = cli.read<Options>("flowmove") catch e { return cli.report(e) }
   var outcomes = List<Outcome>()
   for policy in Policy.all {
     if not options.policies.is_empty() and not options.policies.has(policy) { continue }
-    outcome = gateway.run(options.scenario, policy, _ => {}, (_, _) => {}) catch e {
+    outcome = run(options, policy) catch e {
       return io.report(3, "flowmove: the system refused a thread for worker {e.worker}")
     }
 

@@ -1,0 +1,46 @@
+// Prints each move and each packet that leaves, so that a run can be checked from outside.
+import ./balancer { Policy }
+import ./packet { BucketCount, Packet, WorkerId }
+import ./placement { Move }
+
+// Lines are written out under one lock, so they're in the order that things really happened.
+pub locked port Trace = Printer { print }
+
+pub data Printer {}
+
+pub fn Printer.print(edit self, lines: Str) {
+  Stdout.write(lines)
+  _ = Stdout.flush()  // If any output is lost, the runtime says so and exits with 101.
+}
+
+pub fn move_line(policy: Policy, move: Move) -> Text {
+  "{policy.title} move round={move.round} bucket={move.bucket} from={move.from} to={move.to} "
+    + "load={move.load}\n"
+}
+
+pub fn leave_lines(
+  policy: Policy,
+  worker: WorkerId,
+  batch: [Packet],
+  buckets: BucketCount,
+) -> Text {
+  var lines = ""
+  for packet in batch {
+    connection = packet.connection
+    lines.add("{policy.title} leave worker={worker} bucket={connection.bucket(buckets)} ")
+    lines.add("subscriber={endpoint(connection.subscriber, connection.subscriber_port)} ")
+    lines.add("server={endpoint(connection.server, connection.server_port)} ")
+    lines.add("sequence={packet.sequence} bytes={packet.size}\n")
+  }
+
+  lines
+}
+
+fn endpoint(address: u32, port: u16) -> Text {
+  [a, b, c, d] = address.be_bytes()
+  "{a}.{b}.{c}.{d}:{port}"
+}
+
+test endpoint {
+  0x6440_01ff, 49_152 => "100.64.1.255:49152"
+}
