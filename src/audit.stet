@@ -24,14 +24,14 @@ pub fn audit(senders: [Sender], workers: [Worker]) -> Audit {
   for worker in workers {
     for entry in worker.buckets {
       bucket = entry else continue
-      for connection, usage in bucket.connections {
+      bucket.each_connection((connection, usage) => {
         found.packets += usage.packets
         found.bytes += usage.bytes
         found.out_of_order += usage.out_of_order
         if unmatched.swap_remove(connection) != (usage.packets, usage.bytes) {
           found.wrong_totals += 1
         }
-      }
+      })
     }
   }
 

@@ -1,4 +1,5 @@
 // The state of the connections in one bucket, and the work that's done on each of their packets.
+import hint
 import ./packet { Connection, Packet, max_packet_size }
 
 pub data Usage {
@@ -13,19 +14,82 @@ pub data Usage {
   checksum: u64 = 0,
 }
 
-pub type Bucket { pub readonly connections: Map<Connection, Usage> }
+// A slot is free if its usage has no packets.
+type Slot { connection: Connection, usage: Usage = Usage {} }
 
-pub fn Bucket.new() -> Bucket { Bucket { connections: Map() } }
+const free_slot = Slot {
+  connection: Connection { subscriber: 0, server: 0, subscriber_port: 0, server_port: 0 },
+}
+
+// A hash table with open addressing. Unlike in a Map, a connection's place is known from its hash,
+// so it can be prefetched. The number of slots is a power of two, and at least half are free.
+pub type Bucket { slots: List<Slot>, connection_count: Int = 0 }
+
+pub fn Bucket.new() -> Bucket { Bucket { slots: List.filled(2, free_slot) } }
+
+pub fn Bucket.prefetch(self, connection: Connection) {
+  @slots.prefetch(home_slot(@slots, connection))
+}
+
+pub fn Bucket.usage_of(self, connection: Connection) -> Usage? {
+  slot = @slots[find_slot(@slots, connection)]
+  if slot.is_free() { none } else { slot.usage }
+}
+
+pub fn Bucket.each_connection(self, visit: fn(Connection, Usage)) {
+  for slot in @slots {
+    if not slot.is_free() { visit(slot.connection, slot.usage) }
+  }
+}
 
 // `passes` is how many times to read the packet's payload.
 pub fn Bucket.record(edit self, packet: Packet, passes: u8) {
-  edit usage = @connections.get_or_insert(packet.connection, Usage {})
+  var at = find_slot(@slots, packet.connection)
+  if @slots[at].is_free() { at = @add(packet.connection) }
+
+  edit usage = @slots[at].usage
   usage.packets += 1
   usage.bytes += packet.size
   if packet.sequence != usage.next_sequence { usage.out_of_order += 1 }
   usage.next_sequence = packet.sequence + 1
   usage.checksum = inspect(usage.checksum, packet, passes)
 }
+
+// Returns the slot of a connection that's new to the bucket.
+fn Bucket.add(edit self, connection: Connection) -> Int {
+  hint.no_inline()
+  @connection_count += 1
+  if @connection_count > @slots.size / 2 { @grow() }
+  at = find_slot(@slots, connection)
+  @slots[at].connection = connection
+  at
+}
+
+fn Bucket.grow(edit self) {
+  var larger = List.filled(2 * @slots.size, free_slot)
+  for slot in @slots {
+    if not slot.is_free() { larger[find_slot(larger, slot.connection)] = slot }
+  }
+
+  @slots = larger
+}
+
+// Returns the slot that has the connection, or else the free one where it belongs.
+inline fn find_slot(slots: [Slot], connection: Connection) -> Int {
+  var at = home_slot(slots, connection)
+  while slots[at].connection != connection and not slots[at].is_free() {
+    at = (at + 1) & (slots.size - 1)
+  }
+
+  at
+}
+
+// It takes the hash's low bits, because the high ones chose the bucket.
+fn home_slot(slots: [Slot], connection: Connection) -> Int {
+  Int(connection.hash()) & (slots.size - 1)
+}
+
+fn Slot.is_free(self) -> Bool { @usage.packets == 0 }
 
 // Every packet's payload is the start of this.
 const payload: List<u64> =

@@ -132,7 +132,7 @@ test "however the threads take turns, packets leave once and in order, and total
   for connection in Set.of(stepper.arrived.map(packet => packet.connection)) {
     own = stepper.arrived.filter(packet => packet.connection == connection)
     expect stepper.left.filter(packet => packet.connection == connection) == own
-    expect states.filter_map(state => state.connections.get(connection)?.bytes)
+    expect states.filter_map(state => state.usage_of(connection)?.bytes)
       == [own.sum(packet => Int(packet.size))]
   }
 }

@@ -24,7 +24,7 @@ pub fn Connection.bucket(self, bucket_count: BucketCount) -> BucketId {
 }
 
 // Connections often differ in only a few bits, so this multiplies twice to spread those around.
-fn Connection.hash(self) -> u32 {
+pub fn Connection.hash(self) -> u32 {
   addresses = (u64(@subscriber) << 32) | u64(@server)
   ports = (u64(@subscriber_port) << 16) | u64(@server_port)
   mixed = (addresses *% 0x9e37_79b9_7f4a_7c15).rotate_left(32) ^ ports

@@ -12,6 +12,7 @@ const first_subscriber_port = 49_152
 const connections_per_subscriber = 4
 
 const busy_slots = 1024
+const draws_ahead = 64
 
 // Three packets in eight are acknowledgments, one is of middling size, and four are full.
 const sizes: List<PacketSize> = List.filled_by(256, i => match i {
@@ -21,6 +22,9 @@ const sizes: List<PacketSize> = List.filled_by(256, i => match i {
 })
 
 pub data Sender { connection: Connection, packets: Int = 0, bytes: Int = 0 }
+
+// A packet that's still to come. `sender` is a position in `senders`.
+type Draw { sender: u32 = 0, size: PacketSize = min_packet_size }
 
 pub type Traffic {
   scenario: Scenario,
@@ -33,6 +37,8 @@ pub type Traffic {
   // A packet is from a busy connection if a random 14-bit number is below this.
   busy_below: u64,
   left_in_phase: Int = 0,
+  draws: [Draw; draws_ahead] = [Draw {}; draws_ahead],
+  used_draws: Int = draws_ahead,
 }
 
 pub fn Traffic.new(scenario: Scenario) -> Traffic {
@@ -52,21 +58,34 @@ pub fn Traffic.new(scenario: Scenario) -> Traffic {
 }
 
 pub fn Traffic.next_packet(edit self) -> Packet {
-  if @left_in_phase == 0 { @begin_phase() }
-  @left_in_phase -= 1
+  if @used_draws == draws_ahead { @draw_ahead() }
+  Draw { sender: position, size } = @draws[@used_draws]
+  @used_draws += 1
 
-  // One draw makes all four choices. Both senders are worked out so that choosing needs no branch.
-  draw = @rng.next()
-  size = sizes[draw & 0xff]
-  busy_sender = u64(@busy[(draw >> 8) % busy_slots])
-  is_busy = (draw >> 18) & 0x3fff < @busy_below
-  any_sender = ((draw >> 32) * u64(@scenario.connections)) >> 32
-
-  edit sender = @senders[if is_busy { busy_sender } else { any_sender }]
+  edit sender = @senders[position]
   sequence = sender.packets
   sender.packets += 1
   sender.bytes += size
   Packet { connection: sender.connection, size, sequence }
+}
+
+// With many connections, few senders are in the cache, so this starts fetching a run of them.
+fn Traffic.draw_ahead(edit self) {
+  for i in 0..draws_ahead {
+    if @left_in_phase == 0 { @begin_phase() }
+    @left_in_phase -= 1
+
+    // One number makes every choice. Both senders are worked out so that choosing needs no branch.
+    bits = @rng.next()
+    busy_sender = @busy[(bits >> 8) % busy_slots]
+    is_busy = (bits >> 18) & 0x3fff < @busy_below
+    any_sender = u32(((bits >> 32) * u64(@scenario.connections)) >> 32)
+    sender = if is_busy { busy_sender } else { any_sender }
+    @senders.prefetch(sender)
+    @draws[i] = Draw { sender, size: sizes[bits & 0xff] }
+  }
+
+  @used_draws = 0
 }
 
 // The busiest connection gets twice the packets of the second, three times the third's, and so on.

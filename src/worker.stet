@@ -3,6 +3,8 @@ import ./bucket { Bucket }
 import ./packet { BucketId, Packet, WorkerId, first_owner }
 import ./scenario { Scenario }
 
+const prefetch_distance = 12
+
 // Follows a bucket's last packets through its old owner's queue. `sent` is when the move began.
 pub data Marker { bucket: BucketId, sent: MonotonicTime }
 
@@ -53,7 +55,13 @@ pub fn Worker.handle(
 }
 
 fn Worker.forward(edit self, batch: [Packet]) {
-  for packet in batch {
+  for i, packet in batch {
+    // A large table isn't in the cache, so start fetching a later packet's slot now.
+    if batch.get(i + prefetch_distance) is some(later)
+        and @buckets[later.connection.bucket(@buckets.size)] is some(its_bucket) {
+      its_bucket.prefetch(later.connection)
+    }
+
     edit bucket = @buckets[packet.connection.bucket(@buckets.size)]
       else panic("a packet reached a worker that doesn't have its bucket")
 

@@ -20,7 +20,7 @@ test "a connection's totals and sequence carry on at its new worker" {
 
   expect left == packets
   expect second.buckets[0] is some(bucket)
-    and bucket.connections.get(ann) is some(Usage { packets: 3, bytes: 303, out_of_order: 0, .. })
+    and bucket.usage_of(ann) is some(Usage { packets: 3, bytes: 303, out_of_order: 0, .. })
 
   expect first.bytes == 201 and second.bytes == 102
   expect first.handover_delays.is_empty() and second.handover_delays == [3ms]
