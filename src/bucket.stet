@@ -24,6 +24,12 @@ const free_slot = Slot {
 // A hash table with open addressing. Unlike in a Map, a connection's place is known from its hash,
 // so it can be prefetched. The number of slots is a power of two, and at least half are free.
 pub type Bucket { slots: List<Slot>, connection_count: Int = 0 }
+  claim every slot in @slots { slot.usage.packets > 0 or slot.usage == Usage {} }
+
+// The bytes that are on record, for all of the bucket's connections together.
+pub spec fn Bucket.bytes(self) -> Int { bytes_in(@slots) }
+
+spec fn bytes_in(slots: [Slot]) -> Int { slots.sum(slot => slot.usage.bytes) }
 
 pub fn Bucket.new() -> Bucket { Bucket { slots: List.filled(2, free_slot) } }
 
@@ -44,6 +50,8 @@ pub fn Bucket.each_connection(self, visit: fn(Connection, Usage)) {
 
 // `passes` is how many times to read the packet's payload.
 pub fn Bucket.record(edit self, packet: Packet, passes: u8) {
+  claim @bytes() == (old self).bytes() + packet.size
+
   var at = find_slot(@slots, packet.connection)
   if @slots[at].is_free() { at = @add(packet.connection) }
 
@@ -66,9 +74,16 @@ fn Bucket.add(edit self, connection: Connection) -> Int {
 }
 
 fn Bucket.grow(edit self) {
+  claim @bytes() == (old self).bytes()
+
   var larger = List.filled(2 * @slots.size, free_slot)
-  for slot in @slots {
-    if not slot.is_free() { larger[find_slot(larger, slot.connection)] = slot }
+  for done, slot in @slots {
+    invariant bytes_in(larger) == bytes_in(@slots[..done])
+
+    if slot.is_free() { continue }
+    var at = home_slot(larger, slot.connection)
+    while not larger[at].is_free() { at = (at + 1) & (larger.size - 1) }
+    larger[at] = slot
   }
 
   @slots = larger

@@ -17,6 +17,8 @@ import ./worker { Handover, Marker, Message }
 // While a bucket is crossing, `owner` is its new owner and `held` isn't none.
 type Route { owner: WorkerId, held: List<Packet>? = none }
 
+spec fn Route.is_open_to(self, worker: Int) -> Bool { @owner == worker and @held is none }
+
 pub data Delivery { to: WorkerId, message: Message }
 
 pub type Dispatcher {
@@ -34,6 +36,21 @@ pub type Dispatcher {
   // How many packets were held, over all the moves that have finished.
   pub readonly held_count: Int = 0,
 }
+  // No packet is in an unfinished batch while its bucket is crossing, or in the batch of a worker
+  // that isn't its owner.
+  claim 1 <= @routes.size <= 65_536
+  claim every worker, batch in @batches {
+    every packet in batch {
+      @routes[packet.connection.bucket(@routes.size)].is_open_to(worker)
+    }
+  }
+
+  // A held packet waits with its own bucket.
+  claim every bucket, route in @routes {
+    if route.held is some(held) {
+      every packet in held { packet.connection.bucket(@routes.size) == bucket }
+    }
+  }
 
 pub fn Dispatcher.new(scenario: Scenario) -> Dispatcher {
   Dispatcher {
@@ -57,6 +74,12 @@ pub fn Dispatcher.accept(edit self, packet: Packet) {
 }
 
 pub fn Dispatcher.begin_move(edit self, bucket: BucketId, to: WorkerId, now: MonotonicTime) {
+  // The marker goes to the old owner, behind all else that has been sent.
+  claim @outbox.last()
+    == Delivery { to: (old @routes)[bucket].owner, message: :release(Marker { bucket, sent: now }) }
+
+  claim @routes[bucket].owner == to and @routes[bucket].held is not none
+
   if @routes[bucket].held is not none { panic("a bucket was moved while it was crossing") }
   from = @routes[bucket].owner
   @send_batch(from)
@@ -66,6 +89,12 @@ pub fn Dispatcher.begin_move(edit self, bucket: BucketId, to: WorkerId, now: Mon
 }
 
 pub fn Dispatcher.finish_move(edit self, take handover: Handover) {
+  // The state goes to the new owner, ahead of the held packets.
+  claim @outbox.get(old @outbox.size) == Delivery {
+    to: (old @routes)[(old handover).marker.bucket].owner,
+    message: :adopt(old handover),
+  }
+
   bucket = handover.marker.bucket
   held = @routes[bucket].held.take() else panic("a bucket that wasn't crossing was handed back")
   to = @routes[bucket].owner
@@ -88,6 +117,8 @@ pub fn Dispatcher.end_window(edit self) -> List<Load> {
 pub fn Dispatcher.next_delivery(edit self) -> Delivery? { @outbox.pop_front() }
 
 fn Dispatcher.add_to_batch(edit self, worker: WorkerId, packet: Packet) {
+  proved require @routes[packet.connection.bucket(@routes.size)].is_open_to(worker)
+
   @batches[worker].push(packet)
   if @batches[worker].size == @batch_size { @send_batch(worker) }
 }

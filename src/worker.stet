@@ -42,6 +42,11 @@ pub fn Worker.handle(
   now: MonotonicTime,
   leave: fn([Packet]),
 ) -> Handover? {
+  // No byte is lost or counted twice: all that come in are on record here, or in the state that
+  // goes out.
+  claim bytes_on_record(@buckets) + (if result is some(out) { out.state.bytes() } else { 0 })
+    == bytes_on_record(old @buckets) + bytes_in(old message)
+
   match take message {
     :packets(batch) => {
       @forward(batch)
@@ -54,8 +59,26 @@ pub fn Worker.handle(
   none
 }
 
+spec fn bytes_on_record(buckets: [Bucket?]) -> Int {
+  buckets.sum(entry => if entry is some(bucket) { bucket.bytes() } else { 0 })
+}
+
+spec fn bytes_in(message: Message) -> Int {
+  match message {
+    :packets(batch) => batch.sum(packet => packet.size)
+    :release(_) => 0
+    :adopt(handover) => handover.state.bytes()
+  }
+}
+
 fn Worker.forward(edit self, batch: [Packet]) {
+  claim bytes_on_record(@buckets)
+    == bytes_on_record(old @buckets) + batch.sum(packet => packet.size)
+
   for i, packet in batch {
+    invariant bytes_on_record(@buckets)
+      == bytes_on_record(old @buckets) + batch[..i].sum(done => done.size)
+
     // A large table isn't in the cache, so start fetching a later packet's slot now.
     if batch.get(i + prefetch_distance) is some(later)
         and @buckets[later.connection.bucket(@buckets.size)] is some(its_bucket) {
@@ -71,11 +94,17 @@ fn Worker.forward(edit self, batch: [Packet]) {
 }
 
 fn Worker.release(edit self, marker: Marker) -> Handover {
+  // The state leaves whole, and no copy of it stays behind.
+  claim (old @buckets)[marker.bucket] == result.state and result.marker == marker
+  claim @buckets[marker.bucket] is none
+
   state = @buckets[marker.bucket].take() else panic("a marker reached the wrong worker")
   Handover { marker, state }
 }
 
 fn Worker.adopt(edit self, take handover: Handover, now: MonotonicTime) {
+  claim @buckets[(old handover).marker.bucket] == (old handover).state
+
   Handover { marker, state } = take handover
   if @buckets[marker.bucket] is not none { panic("a worker was sent a bucket that it has") }
   @buckets[marker.bucket] = state
