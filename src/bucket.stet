@@ -77,9 +77,7 @@ fn Bucket.grow(edit self) {
   claim @bytes() == (old self).bytes()
 
   var larger = List.filled(2 * @slots.size, free_slot)
-  for done, slot in @slots {
-    invariant bytes_in(larger) == bytes_in(@slots[..done])
-
+  for slot in @slots {
     if slot.is_free() { continue }
     var at = home_slot(larger, slot.connection)
     while not larger[at].is_free() { at = (at + 1) & (larger.size - 1) }

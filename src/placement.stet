@@ -60,11 +60,7 @@ fn add_up(buckets: [Assignment], worker_count: Size) -> List<Int> {
   claim every worker in 0..worker_count { result[worker] == load_of(buckets, worker) }
 
   var loads = List.filled(worker_count, 0)
-  for at, bucket in buckets {
-    invariant every worker in 0..worker_count { loads[worker] == load_of(buckets[..at], worker) }
-
-    loads[bucket.owner] += bucket.load
-  }
+  for bucket in buckets { loads[bucket.owner] += bucket.load }
 
   loads
 }

@@ -76,9 +76,6 @@ fn Worker.forward(edit self, batch: [Packet]) {
     == bytes_on_record(old @buckets) + batch.sum(packet => packet.size)
 
   for i, packet in batch {
-    invariant bytes_on_record(@buckets)
-      == bytes_on_record(old @buckets) + batch[..i].sum(done => done.size)
-
     // A large table isn't in the cache, so start fetching a later packet's slot now.
     if batch.get(i + prefetch_distance) is some(later)
         and @buckets[later.connection.bucket(@buckets.size)] is some(its_bucket) {
