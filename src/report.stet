@@ -4,6 +4,9 @@ import ./audit { Audit }
 import ./gateway { Outcome }
 import ./scenario { Scenario }
 
+// With more workers than this, a row only has room for the range of their shares.
+const max_listed_workers = 8
+
 const bars = ['▁', '▂', '▃', '▄', '▅', '▆', '▇', '█']
 
 pub fn report(scenario: Scenario, outcomes: [Outcome]) -> Text {
@@ -57,7 +60,10 @@ fn speed_cell(outcome: Outcome) -> Text {
 
 fn shares_cell(worker_bytes: [Int]) -> Text {
   total = F64(worker_bytes.sum())
-  worker_bytes.map(bytes => (100.0 * F64(bytes) / total).to_fixed(0)).join(" ")
+  shares = worker_bytes.map(bytes => 100.0 * F64(bytes) / total)
+  if shares.size <= max_listed_workers { return shares.map(share => share.to_fixed(0)).join(" ") }
+  (some(lowest), some(highest)) = (shares.min(), shares.max()) else panic("there is a worker")
+  "{lowest.to_fixed(1)} to {highest.to_fixed(1)}"
 }
 
 // The policies share one scale, so that their lines can be compared.

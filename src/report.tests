@@ -51,3 +51,8 @@ test "percentiles are delays that really happened" {
   expect [50, 99, 100].map(percent => delay_cell(delays, percent)) == ["100 µs", "198 µs", "200 µs"]
   expect delay_cell([7us], 50) == "7 µs"
 }
+
+test shares_cell {
+  [1, 1, 1, 1, 1, 1, 1, 3]    => "10 10 10 10 10 10 10 30"
+  [1, 1, 1, 1, 1, 1, 1, 3, 0] => "0.0 to 30.0"
+}
