@@ -1,5 +1,4 @@
 // The state of the connections in one bucket, and the work that's done on each of their packets.
-import hint
 import ./packet { Connection, Packet, max_packet_size }
 
 pub data Usage {
@@ -65,7 +64,6 @@ pub fn Bucket.record(edit self, packet: Packet, passes: u8) {
 
 // Returns the slot of a connection that's new to the bucket.
 fn Bucket.add(edit self, connection: Connection) -> Int {
-  hint.no_inline()
   @connection_count += 1
   if @connection_count > @slots.size / 2 { @grow() }
   at = find_slot(@slots, connection)

@@ -1,5 +1,4 @@
 // Makes up subscriber traffic, and keeps its own record of what each connection has sent.
-import hint
 import random
 import ./packet { Connection, Packet, PacketSize, WorkerId }
 import ./packet { first_owner, max_packet_size, min_packet_size }
@@ -90,7 +89,6 @@ fn Traffic.draw_ahead(edit self) {
 
 // The busiest connection gets twice the packets of the second, three times the third's, and so on.
 fn Traffic.begin_phase(edit self) {
-  hint.no_inline()
   chosen = @choose_busy_senders()
   weights = List.filled_by(chosen.size, rank => 1.0 / F64(rank + 1))
   for slot in 0..busy_slots {
