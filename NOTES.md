@@ -20,3 +20,17 @@
 5. A run always ends: no size of queue or batch makes the threads wait for each other forever.
 6. Policies are compared fairly. The same options give each the same packets, and give the same
    moves on every run.
+
+## Other rules
+- A full queue makes the dispatcher wait. No packet is ever dropped.
+- A bucket that moves in round r may next move in round r + cooldown + 1. One that has never moved
+  may move in the first round.
+- A round's handovers finish before the next round's begin, so at most one window's packets are held.
+- A round ends once the busiest worker has no bucket that may move. Ties go to the lowest number.
+- Nothing moves after the last window.
+- A batch that isn't full is sent when the window ends, before a marker, and after held packets.
+- Imbalance is measured in each window before that round's moves, and windows count by their bytes.
+- Speed leaves out making up the connections, and the audit.
+- Policies are reported once each and in a fixed order, however `--policy` lists them.
+- A trace comes before the report. A `move` line is printed as the move begins, so the old owner's
+  last packets may follow it.
