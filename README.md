@@ -35,7 +35,7 @@ These figures are from four cores, and each worker and the dispatcher want a cor
 
     tmp/main --help                                # every option
     tmp/main --traffic elephant                    # one connection that no policy can split
-    tmp/main --queue 2 --batch 32                  # short queues: quicker handovers, less speed
+    tmp/main --queue 2 --batch 32                  # short queues, for much quicker handovers
     tmp/main --policy patient --work 0             # no payload work: about 30 million packets/s
     tmp/main --policy best-fit --packets 20 --window 10 --trace   # every move and packet
 

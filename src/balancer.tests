@@ -65,3 +65,10 @@ fn plain_loads(owners: [Int], window: [u8], workers: Size) -> List<Int> {
   for bucket, owner in owners { loads[owner] += window[bucket] }
   loads
 }
+
+test "ties go to the lowest worker and the lowest bucket" {
+  var placement = Placement.new(Scenario { workers: 4, buckets: 8 })
+  placement.begin_round([5, 5, 0, 0, 5, 5, 0, 0])
+  expect rebalance(edit placement, :best_fit, 1)
+    == [Move { round: 1, bucket: 0, from: 0, to: 2, load: 5 }]
+}
