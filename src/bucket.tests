@@ -1,4 +1,5 @@
 import ./packet { PacketSize }
+import ./plain
 
 const ann = Connection { subscriber: 1, server: 9, subscriber_port: 1, server_port: 443 }
 const bo = Connection { ..ann, subscriber_port: 2 }
@@ -31,6 +32,12 @@ test "a packet that's swapped, skipped or repeated is noticed" {
 test "the checksum depends on the order and on the passes" {
   expect usage_after([0, 1]).checksum != usage_after([1, 0]).checksum
   expect usage_after([0, 1], passes: 1).checksum != usage_after([0, 1], passes: 2).checksum
+}
+
+test "the checksum is the plain one" {
+  passes = u8(each(0, 1, 3))
+  expect usage_after([0, 1], passes).checksum
+    == plain.checksum(plain.checksum(0, 0, 100, passes), 1, 100, passes)
 }
 
 // Port 0 makes the connection that a free slot is filled with.

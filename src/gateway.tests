@@ -1,4 +1,4 @@
-import ./placement { Load }
+import ./plain
 import ./scenario { Pattern }
 
 // What the outside world sees, in the order that it happens.
@@ -25,25 +25,28 @@ fn expect_same_as_plain(scenario: Scenario, policy: Policy) -> Int {
     (ran, Witness.moves(), Witness.packets())
   }
 
-  var traffic = Traffic.new(scenario), placement = Placement.new(scenario)
+  var model = plain.Balancer.new(scenario), loads = List<Int>()
   var plain_moves = List<Move>(), worker_bytes = List.filled(scenario.workers, 0)
-  arrived = List.filled_by(scenario.packets, _ => traffic.next_packet())
+  arrived = plain.arrivals(scenario)
   for window in arrived.chunks(scenario.window) {
-    if placement.round > 0 {
-      plain_moves.append(rebalance(edit placement, policy, scenario.moves))
-    }
-
-    var loads = List<Load>.filled(scenario.buckets, 0)
+    if not loads.is_empty() { plain_moves.append(model.rebalance(policy, loads)) }
+    loads = List.filled(scenario.buckets, 0)
     for packet in window {
       bucket = packet.connection.bucket(scenario.buckets)
       loads[bucket] += packet.size
-      worker_bytes[placement.buckets[bucket].owner] += packet.size
+      worker_bytes[model.owners[bucket]] += packet.size
     }
-
-    placement.begin_round(loads)
   }
 
-  expect left.group_by(packet => packet.connection) == arrived.group_by(packet => packet.connection)
+  departed = left.map(packet => plain.Arrival {
+    connection: packet.connection,
+    size: packet.size,
+    sequence: packet.sequence,
+  })
+
+  expect departed.group_by(packet => packet.connection)
+    == arrived.group_by(packet => packet.connection)
+
   expect moves == plain_moves and outcome.handover_delays.size == moves.size
   expect outcome.worker_bytes == worker_bytes
   expect outcome.audit == Audit { packets: arrived.size, bytes: worker_bytes.sum() }

@@ -1,0 +1,117 @@
+// The plain versions that the fast code is compared with. They share no code with it, apart from
+// the hash, so keep them slow and obvious.
+import random
+import ./balancer { Policy }
+import ./packet { Connection }
+import ./placement { Move }
+import ./scenario { Scenario }
+
+pub data Arrival { connection: Connection, size: Int, sequence: Int }
+
+// Returns all of the scenario's packets, in the order that they arrive.
+pub fn arrivals(scenario: Scenario) -> List<Arrival> {
+  var rng = random.new(scenario.seed)
+  connections = List.filled_by(scenario.connections, i => Connection {
+    subscriber: u32(0x6440_0000 + i / 4),
+    subscriber_port: u16(49_152 + i % 4),
+    server: u32(0xc612_0000 + rng.below(1 << 17)),
+    server_port: 443,
+  })
+
+  var arrived = List<Arrival>(), busy = List<Connection>(), sent = Map<Connection, Int>()
+  for i in 0..scenario.packets {
+    if i % scenario.packets.ceil_div(scenario.traffic.phases) == 0 {
+      busy = busy_slots(scenario, connections, edit rng)
+    }
+
+    bits = rng.next()
+    connection = if Int((bits >> 18) % 0x4000) < scenario.traffic.busy_percent * 0x4000 / 100 {
+      busy[(bits >> 8) % 1024]
+    } else {
+      connections[Int(bits >> 32) * connections.size / (1 << 32)]
+    }
+
+    size = match Int(bits % 256) {
+      n if n < 96 => 64 + n / 4
+      n if n < 128 => 200 + (n - 96) * 37
+      else => 1500
+    }
+
+    edit sequence = sent.get_or_insert(connection, 0)
+    arrived.push(Arrival { connection, size, sequence })
+    sequence += 1
+  }
+
+  arrived
+}
+
+fn busy_slots(
+  scenario: Scenario,
+  connections: [Connection],
+  edit rng: random.Rng,
+) -> List<Connection> {
+  start = rng.below(connections.size)
+  worker = connections[start].bucket(scenario.buckets) % scenario.workers
+  unlucky = (connections[start..] + connections[..start]).filter(
+    connection => connection.bucket(scenario.buckets) % scenario.workers == worker
+  )
+
+  chosen = unlucky.first_items(scenario.traffic.busy_count)
+  weights = List.filled_by(chosen.size, rank => 1.0 / F64(rank + 1))
+  List.filled_by(1024, _ => chosen[rng.weighted(weights) else panic("one was chosen")])
+}
+
+// Returns a connection's checksum after one more packet.
+pub fn checksum(previous: u64, sequence: Int, size: Int, passes: Int) -> u64 {
+  var words: List<u64> = [u64(sequence)], sum = previous
+  for _ in 0..passes {
+    for i in 1..=size.ceil_div(8) { words.push(u64(i) *% 0x9e37_79b9_7f4a_7c15) }
+  }
+
+  for word in words {
+    sum = ((sum ^ word) *% 0xbf58_476d_1ce4_e5b9).rotate_left(29)
+  }
+
+  sum
+}
+
+pub type Balancer {
+  scenario: Scenario,
+  pub readonly owners: List<Int>,
+  moved_in_round: Map<Int, Int> = Map(),
+  round: Int = 0,
+}
+
+pub fn Balancer.new(scenario: Scenario) -> Balancer {
+  Balancer { scenario, owners: List.filled_by(scenario.buckets, i => i % scenario.workers) }
+}
+
+// Makes a round's moves, given each bucket's load in the window before it.
+pub fn Balancer.rebalance(edit self, policy: Policy, loads: [Int]) -> List<Move> {
+  @round += 1
+  var moves = List<Move>()
+  while moves.size < @scenario.moves and policy != :fixed {
+    var totals = List.filled(@scenario.workers, 0)
+    for bucket, owner in @owners { totals[owner] += loads[bucket] }
+    from = totals.find_max_by(total => total) else panic("there is a worker")
+    to = totals.find_min_by(total => total) else panic("there is a worker")
+    if policy == :patient and totals[from] * totals.size * 100 <= totals.sum() * 105 { break }
+
+    gap = totals[from] - totals[to]
+    bucket = List
+        .filled_by(loads.size, i => i)
+        .filter(i => @owners[i] == from and 0 < loads[i] < gap and not @is_cooling_off(i))
+        .min_by(i => if policy == :heaviest { -loads[i] } else { (gap - 2 * loads[i]).abs() })
+      else break
+
+    @owners[bucket] = to
+    @moved_in_round[bucket] = @round
+    moves.push(Move { round: @round, bucket, from, to, load: loads[bucket] })
+  }
+
+  moves
+}
+
+fn Balancer.is_cooling_off(self, bucket: Int) -> Bool {
+  @moved_in_round.get(bucket) is some(moved) and @round <= moved + @scenario.cooldown
+}
