@@ -1,5 +1,7 @@
 // Compares what the workers counted with the traffic's own record of what was sent.
-import ./traffic { Sender }
+import ./bucket { Usage }
+import ./packet { WorkerId, bucket_of, slot_of }
+import ./traffic { Sent }
 import ./worker { Worker }
 
 // `packets` and `bytes` are the workers' totals.
@@ -14,27 +16,41 @@ pub data Audit {
 
 pub fn Audit.is_clean(self) -> Bool { @out_of_order == 0 and @wrong_totals == 0 }
 
-pub fn audit(senders: [Sender], workers: [Worker]) -> Audit {
-  var found = Audit {}
-  var unmatched = Map.of(
-    senders.filter(sender => sender.packets > 0),
-    sender => (sender.connection, (sender.packets, sender.bytes)),
-  )
+// `each_record` visits the traffic's record of each connection.
+pub fn audit(each_record: fn(fn(Sent)), workers: [Worker]) -> Audit {
+  var found = Audit {}, holders = List<WorkerId?>.filled(workers[0].buckets.size, none)
 
-  for worker in workers {
-    for entry in worker.buckets {
+  // Every total that a worker has counts as wrong, until the traffic's record matches it.
+  for id, worker in workers {
+    for number, entry in worker.buckets {
       bucket = entry else continue
-      bucket.each_connection((connection, usage) => {
+      if holders[number] is none { holders[number] = id }
+      for slot in 0..bucket.size() {
+        usage = bucket.usage_of(slot)
         found.packets += usage.packets
         found.bytes += usage.bytes
         found.out_of_order += usage.out_of_order
-        if unmatched.swap_remove(connection) != (usage.packets, usage.bytes) {
-          found.wrong_totals += 1
-        }
-      })
+        found.wrong_totals += Int(has_traffic(usage))
+      }
     }
   }
 
-  found.wrong_totals += unmatched.size
+  each_record(sent => if sent.packets > 0 {
+    number = bucket_of(sent.flow)
+    usage = if holders[number] is some(id) and workers[id].buckets[number] is some(bucket) {
+      bucket.usage_of(slot_of(sent.flow))
+    } else {
+      Usage {}
+    }
+
+    if usage.packets == sent.packets and usage.bytes == sent.bytes {
+      found.wrong_totals -= 1
+    } else if not has_traffic(usage) {
+      found.wrong_totals += 1
+    }
+  })
+
   found
 }
+
+fn has_traffic(usage: Usage) -> Bool { usage.packets != 0 or usage.bytes != 0 }

@@ -1,25 +1,22 @@
-import ./packet { PacketSize }
+import ./packet { PacketSize, flow_of }
 import ./plain
 
-const ann = Connection { subscriber: 1, server: 9, subscriber_port: 1, server_port: 443 }
-const bo = Connection { ..ann, subscriber_port: 2 }
-
 fn usage_after(sequences: [Int], passes: u8 = 1) -> Usage {
-  var bucket = Bucket.new()
+  var bucket = Bucket.new(1)
   for sequence in sequences {
-    bucket.record(Packet { connection: ann, size: 100, sequence }, passes)
+    bucket.record(Packet.new(flow_of(0, 0), 100, sequence), passes)
   }
 
-  bucket.usage_of(ann) else panic("no packet was sent")
+  bucket.usage_of(0)
 }
 
 test "each connection has its own totals" {
-  var bucket = Bucket.new()
-  bucket.record(Packet { connection: ann, size: 64, sequence: 0 }, 1)
-  bucket.record(Packet { connection: bo, size: 700, sequence: 0 }, 1)
-  bucket.record(Packet { connection: ann, size: 1500, sequence: 1 }, 1)
-  expect bucket.usage_of(ann) is some(Usage { packets: 2, bytes: 1564, out_of_order: 0, .. })
-  expect bucket.usage_of(bo) is some(Usage { packets: 1, bytes: 700, out_of_order: 0, .. })
+  var bucket = Bucket.new(2)
+  bucket.record(Packet.new(flow_of(0, 0), 64, 0), 1)
+  bucket.record(Packet.new(flow_of(0, 1), 700, 0), 1)
+  bucket.record(Packet.new(flow_of(0, 0), 1500, 1), 1)
+  expect bucket.usage_of(0) is Usage { packets: 2, bytes: 1564, out_of_order: 0, .. }
+  expect bucket.usage_of(1) is Usage { packets: 1, bytes: 700, out_of_order: 0, .. }
 }
 
 test "a packet that's swapped, skipped or repeated is noticed" {
@@ -40,28 +37,21 @@ test "the checksum is the plain one" {
     == plain.checksum(plain.checksum(0, 0, 100, passes), 1, 100, passes)
 }
 
-// Port 0 makes the connection that a free slot is filled with.
-test "it keeps the same totals as a Map" (packets: List<(u8, PacketSize)>) {
-  var bucket = Bucket.new(), model = Map<Connection, Int>()
-  for (port, size) in packets {
-    connection = Connection { ..free_slot.connection, subscriber_port: port }
-    expect bucket.usage_of(connection)?.bytes == model.get(connection)
-    bucket.record(Packet { connection, size, sequence: 0 }, 0)
-    model.get_or_insert(connection, 0) += size
+type Few = Int where 0 <= it < 4
+
+test "in any order, it keeps the totals that plain counters do" (
+  packets: List<(Few, PacketSize, Few)>,
+) {
+  var bucket = Bucket.new(4), model = [Usage {}; 4], next_sequences = [0; 4]
+  for (slot, size, sequence) in packets {
+    bucket.record(Packet.new(flow_of(0, slot), size, sequence), 0)
+    edit usage = model[slot]
+    usage.packets += 1
+    usage.bytes += size
+    usage.out_of_order += Int(sequence != next_sequences[slot])
+    usage.checksum = plain.checksum(usage.checksum, sequence, size, 0)
+    next_sequences[slot] = sequence + 1
   }
 
-  var listed = List<(Connection, Int)>()
-  bucket.each_connection((connection, usage) => listed.push((connection, usage.bytes)))
-  expect listed.size == model.size and Map.of_pairs(listed) == model
-}
-
-test "no connection is lost as the table grows" {
-  var bucket = Bucket.new()
-  connections = List.filled_by(3000, i => Connection { ..ann, subscriber: u32(i) })
-  for sequence in 0..2 {
-    for connection in connections { bucket.record(Packet { connection, size: 64, sequence }, 0) }
-  }
-
-  expect connections.all(connection => bucket.usage_of(connection)?.bytes == 128)
-  expect bucket.slots.size == 8192
+  for slot, usage in model { expect bucket.usage_of(slot) == usage }
 }

@@ -40,15 +40,13 @@ pub type Dispatcher {
   // that isn't its owner.
   claim 1 <= @routes.size <= 65_536
   claim every worker, batch in @batches {
-    every packet in batch {
-      @routes[packet.connection.bucket(@routes.size)].is_open_to(worker)
-    }
+    every packet in batch { @routes[packet.bucket()].is_open_to(worker) }
   }
 
   // A held packet waits with its own bucket.
   claim every bucket, route in @routes {
     if route.held is some(held) {
-      every packet in held { packet.connection.bucket(@routes.size) == bucket }
+      every packet in held { packet.bucket() == bucket }
     }
   }
 
@@ -64,8 +62,8 @@ pub fn Dispatcher.new(scenario: Scenario) -> Dispatcher {
 }
 
 pub fn Dispatcher.accept(edit self, packet: Packet) {
-  bucket = packet.connection.bucket(@routes.size)
-  @loads[bucket] += packet.size
+  bucket = packet.bucket()
+  @loads[bucket] += packet.size()
   if edit @routes[bucket].held is some(held) {
     held.push(packet)
   } else {
@@ -117,7 +115,7 @@ pub fn Dispatcher.end_window(edit self) -> List<Load> {
 pub fn Dispatcher.next_delivery(edit self) -> Delivery? { @outbox.pop_front() }
 
 fn Dispatcher.add_to_batch(edit self, worker: WorkerId, packet: Packet) {
-  proved require @routes[packet.connection.bucket(@routes.size)].is_open_to(worker)
+  proved require @routes[packet.bucket()].is_open_to(worker)
 
   @batches[worker].push(packet)
   if @batches[worker].size == @batch_size { @send_batch(worker) }

@@ -1,12 +1,13 @@
 import random
 import ./bucket { Bucket }
-import ./packet { Connection }
+import ./packet { flow_of }
 import ./worker { Worker }
 
-const ann = Connection { subscriber: 1, server: 9, subscriber_port: 1, server_port: 443 }
+const ann = flow_of(0, 0)
+const connection_count = 6
 
 fn Dispatcher.accept_from_ann(edit self, first: Int, last: Int) {
-  for sequence in first..=last { @accept(Packet { connection: ann, size: 100, sequence }) }
+  for sequence in first..=last { @accept(Packet.new(ann, 100, sequence)) }
 }
 
 // Empties the outbox, and describes each message after the number of its worker.
@@ -40,7 +41,7 @@ test "a marker follows the last old packet, and new ones are held until the stat
   expect dispatcher.end_window() == [600]
   expect dispatcher.sent() == ["0: [0, 1]", "0: marker"] and dispatcher.crossing_count == 1
 
-  dispatcher.finish_move(Handover { marker: Marker { bucket: 0, sent: now }, state: Bucket.new() })
+  dispatcher.finish_move(Handover { marker: Marker { bucket: 0, sent: now }, state: Bucket.new(1) })
   expect dispatcher.sent() == ["1: state", "1: [2, 3, 4]", "1: [5]"]
   expect dispatcher.crossing_count == 0 and dispatcher.held_count == 4
 }
@@ -56,17 +57,17 @@ type Stepper {
 }
 
 fn Stepper.new(scenario: Scenario) -> Stepper {
+  bucket_sizes = List<Size>.filled(scenario.buckets, connection_count)
   Stepper {
     dispatcher: Dispatcher.new(scenario),
-    workers: List.filled_by(scenario.workers, id => Worker.new(id, scenario)),
+    workers: List.filled_by(scenario.workers, id => Worker.new(id, scenario, bucket_sizes)),
     queues: List.filled_by(scenario.workers, _ => Deque<Message>()),
   }
 }
 
-fn Stepper.arrive(edit self, port: u16, size: u16) {
-  connection = Connection { ..ann, subscriber_port: port }
-  sequence = @arrived.count(packet => packet.connection == connection)
-  packet = Packet { connection, size, sequence }
+fn Stepper.arrive(edit self, connection: Int, size: u16) {
+  flow = flow_of(connection % @dispatcher.routes.size, connection)
+  packet = Packet.new(flow, size, @arrived.count(earlier => earlier.flow() == flow))
   @arrived.push(packet)
   @dispatcher.accept(packet)
 }
@@ -87,7 +88,7 @@ fn Stepper.run_worker(edit self, id: Int) {
 fn Stepper.take_random_step(edit self, edit rng: random.Rng) {
   worker = rng.below(@workers.size)
   match rng.below(20) {
-    0..=7 => @arrive(u16(rng.below(6)), u16(rng.between(64, 1500)))
+    0..=7 => @arrive(rng.below(connection_count), u16(rng.between(64, 1500)))
     8..=14 => @run_worker(worker)
     15 | 16 => {
       bucket = rng.below(@dispatcher.routes.size)
@@ -129,10 +130,10 @@ test "however the threads take turns, packets leave once and in order, and total
   expect stepper.left.size == stepper.arrived.size
   states = stepper.workers.flat_map(worker => worker.buckets.filter_map(bucket => bucket))
   expect states.size == stepper.dispatcher.routes.size
-  for connection in Set.of(stepper.arrived.map(packet => packet.connection)) {
-    own = stepper.arrived.filter(packet => packet.connection == connection)
-    expect stepper.left.filter(packet => packet.connection == connection) == own
-    expect states.filter_map(state => state.usage_of(connection)?.bytes)
-      == [own.sum(packet => Int(packet.size))]
+  for flow in Set.of(stepper.arrived.map(packet => packet.flow())) {
+    own = stepper.arrived.filter(packet => packet.flow() == flow)
+    expect stepper.left.filter(packet => packet.flow() == flow) == own
+    expect states.map(state => state.usage_of(own[0].slot()).bytes).filter(bytes => bytes > 0)
+      == [own.sum(packet => packet.size())]
   }
 }

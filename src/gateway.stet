@@ -61,7 +61,7 @@ pub fn run(
       held_count: front.dispatcher.held_count,
       handover_delays: workers.flat_map(worker => worker.handover_delays),
       worker_bytes: workers.map(worker => worker.bytes),
-      audit: audit(front.traffic.senders, workers),
+      audit: audit(visit => front.traffic.each_record(visit), workers),
     }
   }
 }
@@ -108,13 +108,15 @@ type Front {
 }
 
 fn run_front(scenario: Scenario, policy: Policy, on_move: fn(Move)) -> Front {
+  traffic = Traffic.new(scenario)
   for id in 0..scenario.workers {
-    if not Threads.start(Worker.new(id, scenario)) { fail ThreadRefused { worker: id } }
+    worker = Worker.new(id, scenario, traffic.bucket_sizes)
+    if not Threads.start(worker) { fail ThreadRefused { worker: id } }
   }
 
   var placement = Placement.new(scenario), remaining: Int = scenario.packets
   var front = Front {
-    traffic: Traffic.new(scenario),
+    traffic,
     dispatcher: Dispatcher.new(scenario),
     imbalance: Imbalance.new(scenario.workers, scenario.packets.ceil_div(scenario.window)),
     started: Clock.monotonic(),

@@ -1,5 +1,6 @@
 import ./plain
 import ./scenario { Pattern }
+import ./traffic { connections_by_bucket }
 
 // What the outside world sees, in the order that it happens.
 locked port Witness = Sightings { see_move, see_packets, moves, packets }
@@ -38,12 +39,8 @@ fn expect_same_as_plain(scenario: Scenario, policy: Policy) -> Int {
     }
   }
 
-  departed = left.map(packet => plain.Arrival {
-    connection: packet.connection,
-    size: packet.size,
-    sequence: packet.sequence,
-  })
-
+  connections = connections_by_bucket(scenario)
+  departed = left.map(packet => plain.Arrival.of(packet, connections))
   expect departed.group_by(packet => packet.connection)
     == arrived.group_by(packet => packet.connection)
 

@@ -8,6 +8,7 @@ import ./gateway { Outcome }
 import ./report { report }
 import ./scenario { Scenario }
 import ./trace { Printer, Trace, leave_lines, move_line }
+import ./traffic { connections_by_bucket }
 
 // Spreads made-up traffic over worker threads, and compares policies for moving it between them.
 data Options {
@@ -19,13 +20,14 @@ data Options {
 Options is cli.Cli { policies as "--policy NAME" }
 
 fn run(options: Options, policy: Policy) -> Outcome {
+  connections = if options.trace { connections_by_bucket(options.scenario) } else { [] }
   with Trace = Printer {} {
     gateway.run(
       options.scenario,
       policy,
       move => if options.trace { Trace.print(move_line(policy, move)) },
       (worker, batch) => if options.trace {
-        Trace.print(leave_lines(policy, worker, batch, options.scenario.buckets))
+        Trace.print(leave_lines(policy, worker, batch, connections))
       },
     )
   }

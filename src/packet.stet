@@ -13,8 +13,32 @@ pub type PacketSize = u16 where min_packet_size <= it <= max_packet_size
 // The IPv4 addresses and the ports of a connection's two ends.
 pub data Connection { subscriber: u32, server: u32, subscriber_port: u16, server_port: u16 }
 
-// Each connection's packets are numbered from 0, in the order that they arrive.
-pub data Packet { connection: Connection, size: PacketSize, sequence: Int }
+// A connection's position among those in its bucket.
+pub type Slot = Int where 0 <= it < 1 << 24
+
+// Says where a connection's state is. A connection is hashed once, as it's made up, and its packets
+// carry this in place of their addresses, like the mark from a network card's flow table.
+pub type Flow = u64 where it < 1 << flow_bits
+
+pub const flow_bits = 40
+
+pub fn flow_of(bucket: BucketId, slot: Slot) -> Flow { u64(slot * 0x1_0000 + bucket) }
+
+// The size is above the flow, in one word, so that a packet is copied in two moves. Each
+// connection's packets are numbered from 0, in the order that they arrive.
+pub type Packet { header: u64, pub readonly sequence: Int }
+
+pub fn Packet.new(flow: Flow, size: PacketSize, sequence: Int) -> Packet {
+  Packet { header: (u64(size) << flow_bits) + flow, sequence }
+}
+
+pub fn Packet.flow(self) -> Flow { @header % (1 << flow_bits) }
+pub fn Packet.bucket(self) -> BucketId { bucket_of(@flow()) }
+pub fn Packet.slot(self) -> Slot { slot_of(@flow()) }
+pub fn Packet.size(self) -> Int { Int(@header >> flow_bits) }
+
+pub fn bucket_of(flow: Flow) -> BucketId { Int(flow % 0x1_0000) }
+pub fn slot_of(flow: Flow) -> Slot { Int(flow / 0x1_0000) }
 
 pub fn Connection.bucket(self, bucket_count: BucketCount) -> BucketId {
   claim result < bucket_count

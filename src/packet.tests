@@ -19,3 +19,14 @@ test first_owner {
   4, 3      => 1
   65_535, 1 => 0
 }
+
+test "a packet gives back what it was made from" (
+  bucket: BucketId,
+  slot: Slot,
+  size: PacketSize,
+  sequence: Int,
+) {
+  packet = Packet.new(flow_of(bucket, slot), size, sequence)
+  expect packet.bucket() == bucket and packet.slot() == slot
+  expect packet.size() == size and packet.sequence == sequence
+}

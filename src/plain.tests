@@ -2,11 +2,16 @@
 // the hash, so keep them slow and obvious.
 import random
 import ./balancer { Policy }
-import ./packet { Connection }
+import ./packet { Connection, Packet }
 import ./placement { Move }
 import ./scenario { Scenario }
 
 pub data Arrival { connection: Connection, size: Int, sequence: Int }
+
+pub fn Arrival.of(packet: Packet, connections_by_bucket: [List<Connection>]) -> Arrival {
+  connection = connections_by_bucket[packet.bucket()][packet.slot()]
+  Arrival { connection, size: packet.size(), sequence: packet.sequence }
+}
 
 // Returns all of the scenario's packets, in the order that they arrive.
 pub fn arrivals(scenario: Scenario) -> List<Arrival> {

@@ -1,6 +1,6 @@
 // Prints each move and each packet that leaves, so that a run can be checked from outside.
 import ./balancer { Policy }
-import ./packet { BucketCount, Packet, WorkerId }
+import ./packet { Connection, Packet, WorkerId }
 import ./placement { Move }
 
 // Lines are written out under one lock, so they're in the order that things really happened.
@@ -22,15 +22,15 @@ pub fn leave_lines(
   policy: Policy,
   worker: WorkerId,
   batch: [Packet],
-  buckets: BucketCount,
+  connections_by_bucket: [List<Connection>],
 ) -> Text {
   var lines = ""
   for packet in batch {
-    connection = packet.connection
-    lines.add("{policy.title} leave worker={worker} bucket={connection.bucket(buckets)} ")
+    connection = connections_by_bucket[packet.bucket()][packet.slot()]
+    lines.add("{policy.title} leave worker={worker} bucket={packet.bucket()} ")
     lines.add("subscriber={endpoint(connection.subscriber, connection.subscriber_port)} ")
     lines.add("server={endpoint(connection.server, connection.server_port)} ")
-    lines.add("sequence={packet.sequence} bytes={packet.size}\n")
+    lines.add("sequence={packet.sequence} bytes={packet.size()}\n")
   }
 
   lines

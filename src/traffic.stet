@@ -1,7 +1,7 @@
 // Makes up subscriber traffic, and keeps its own record of what each connection has sent.
 import random
-import ./packet { Connection, Packet, PacketSize, WorkerId }
-import ./packet { first_owner, max_packet_size, min_packet_size }
+import ./packet { Connection, Flow, Packet, PacketSize, WorkerId }
+import ./packet { bucket_of, first_owner, flow_bits, flow_of, max_packet_size, min_packet_size }
 import ./scenario { Scenario }
 
 const first_subscriber: u32 = 0x6440_0000  // 100.64.0.0, the block that's kept for providers
@@ -20,7 +20,15 @@ const sizes: List<PacketSize> = List.filled_by(256, i => match i {
   else => u16(max_packet_size)
 })
 
-pub data Sender { connection: Connection, packets: Int = 0, bytes: Int = 0 }
+// What one connection has sent.
+pub data Sent { flow: Flow, packets: Int, bytes: Int }
+
+// Senders are read at random, so they're kept to 16 bytes. `word` has the flow, and above that the
+// bytes that haven't been carried yet. They're carried when they reach its top bit.
+type Sender { word: u64, packets: Int = 0 }
+
+fn Sender.flow(self) -> Flow { @word % (1 << flow_bits) }
+fn Sender.recent_bytes(self) -> Int { Int(@word >> flow_bits) }
 
 // A packet that's still to come. `sender` is a position in `senders`.
 type Draw { sender: u32 = 0, size: PacketSize = min_packet_size }
@@ -28,7 +36,13 @@ type Draw { sender: u32 = 0, size: PacketSize = min_packet_size }
 pub type Traffic {
   scenario: Scenario,
   rng: random.Rng,
-  pub readonly senders: List<Sender>,
+  senders: List<Sender>,
+
+  // The rest of the bytes, for each sender that has sent megabytes.
+  carried_bytes: Map<Flow, Int> = Map(),
+
+  // How many connections each bucket has.
+  pub readonly bucket_sizes: List<Size>,
 
   // Positions in `senders`. The busier a connection is, the more slots it has.
   busy: [u32; busy_slots] = [0; busy_slots],
@@ -41,19 +55,44 @@ pub type Traffic {
 }
 
 pub fn Traffic.new(scenario: Scenario) -> Traffic {
-  var rng = random.new(scenario.seed), senders = List<Sender>()
-  for i in 0..scenario.connections {
-    connection = Connection {
-      subscriber: first_subscriber + u32(i / connections_per_subscriber),
-      subscriber_port: u16(first_subscriber_port + i % connections_per_subscriber),
-      server: first_server + u32(rng.below(server_count)),
-      server_port: 443,
-    }
+  var rng = random.new(scenario.seed), bucket_sizes = List<Size>.filled(scenario.buckets, 0)
+  senders = List.filled_by(scenario.connections, i => {
+    bucket = make_up_connection(i, edit rng).bucket(scenario.buckets)
+    slot = bucket_sizes[bucket]
+    bucket_sizes[bucket] += 1
+    Sender { word: flow_of(bucket, slot) }
+  })
 
-    senders.push(Sender { connection })
+  busy_below = u64(scenario.traffic.busy_percent * 0x4000 / 100)
+  Traffic { scenario, rng, senders, bucket_sizes, busy_below }
+}
+
+// Lists the connection in each slot of each bucket. Only a trace needs their addresses.
+pub fn connections_by_bucket(scenario: Scenario) -> List<List<Connection>> {
+  var rng = random.new(scenario.seed), buckets = List.filled(scenario.buckets, List<Connection>())
+  for i in 0..scenario.connections {
+    connection = make_up_connection(i, edit rng)
+    buckets[connection.bucket(scenario.buckets)].push(connection)
   }
 
-  Traffic { scenario, rng, senders, busy_below: u64(scenario.traffic.busy_percent * 0x4000 / 100) }
+  buckets
+}
+
+fn make_up_connection(number: Int, edit rng: random.Rng) -> Connection {
+  Connection {
+    subscriber: first_subscriber + u32(number / connections_per_subscriber),
+    subscriber_port: u16(first_subscriber_port + number % connections_per_subscriber),
+    server: first_server + u32(rng.below(server_count)),
+    server_port: 443,
+  }
+}
+
+// Visits the record of every connection, even one that has sent nothing.
+pub fn Traffic.each_record(self, visit: fn(Sent)) {
+  for sender in @senders {
+    bytes = sender.recent_bytes() + (@carried_bytes.get(sender.flow()) else 0)
+    visit(Sent { flow: sender.flow(), packets: sender.packets, bytes })
+  }
 }
 
 pub fn Traffic.next_packet(edit self) -> Packet {
@@ -62,10 +101,15 @@ pub fn Traffic.next_packet(edit self) -> Packet {
   @used_draws += 1
 
   edit sender = @senders[position]
-  sequence = sender.packets
+  packet = Packet.new(sender.flow(), size, sender.packets)
   sender.packets += 1
-  sender.bytes += size
-  Packet { connection: sender.connection, size, sequence }
+  sender.word += u64(size) << flow_bits
+  if sender.word >= 1 << 63 {
+    @carried_bytes.get_or_insert(sender.flow(), 0) += sender.recent_bytes()
+    sender.word = sender.flow()
+  }
+
+  packet
 }
 
 // With many connections, few senders are in the cache, so this starts fetching a run of them.
@@ -113,5 +157,5 @@ fn Traffic.choose_busy_senders(edit self) -> List<u32> {
 }
 
 fn Traffic.first_worker_of(self, sender: Int) -> WorkerId {
-  first_owner(@senders[sender].connection.bucket(@scenario.buckets), @scenario.workers)
+  first_owner(bucket_of(@senders[sender].flow()), @scenario.workers)
 }

@@ -1,3 +1,4 @@
+import ./plain
 import ./scenario { Pattern }
 
 fn packets_of(scenario: Scenario) -> List<Packet> {
@@ -8,9 +9,23 @@ fn packets_of(scenario: Scenario) -> List<Packet> {
 // Returns the worker that would get the most of these packets if nothing moved, and its percentage.
 fn busiest_worker(packets: [Packet]) -> (Int, Int) {
   var counts = [0; 3]
-  for packet in packets { counts[first_owner(packet.connection.bucket(256), 3)] += 1 }
+  for packet in packets { counts[first_owner(packet.bucket(), 3)] += 1 }
   worker = counts.find_max_by(count => count) else panic("there are three workers")
   (worker, 100 * counts[worker] / packets.size)
+}
+
+fn expect_exact_records(scenario: Scenario) {
+  var traffic = Traffic.new(scenario), records = List<Sent>()
+  packets = List.filled_by(scenario.packets, _ => traffic.next_packet())
+  traffic.each_record(sent => records.push(sent))
+  expect Set.of(records.map(sent => sent.flow)).size == scenario.connections
+  expect Set.of(connections_by_bucket(scenario).flatten()).size == scenario.connections
+  expect records.sum(sent => sent.packets) == scenario.packets
+  for sent in records {
+    own = packets.filter(packet => packet.flow() == sent.flow)
+    expect own.map(packet => packet.sequence) == List.filled_by(sent.packets, i => i)
+    expect own.sum(packet => packet.size()) == sent.bytes
+  }
 }
 
 test "the record of each connection matches the packets that it sent" (
@@ -19,15 +34,26 @@ test "the record of each connection matches the packets that it sent" (
   extra_connections: u8,
 ) {
   connections = 1 + Int(extra_connections)
-  var traffic = Traffic.new(Scenario { traffic: pattern, packets: 100, connections, seed })
-  packets = List.filled_by(100, _ => traffic.next_packet())
-  expect Set.of(traffic.senders.map(sender => sender.connection)).size == connections
-  expect traffic.senders.sum(sender => sender.packets) == 100
-  for sender in traffic.senders {
-    own = packets.filter(packet => packet.connection == sender.connection)
-    expect own.map(packet => packet.sequence) == List.filled_by(sender.packets, i => i)
-    expect own.sum(packet => Int(packet.size)) == sender.bytes
-  }
+  expect_exact_records(Scenario { traffic: pattern, packets: 100, connections, seed })
+}
+
+test "the record stays exact as its bytes are carried" {
+  expect_exact_records(Scenario { traffic: :elephant, packets: 40_000, connections: 2 })
+}
+
+type Many = Int where 1 <= it <= 1000
+
+test "the traffic is the plain version's" (
+  traffic: Pattern,
+  seed: Int,
+  packets: Many,
+  connections: Many,
+  buckets: Many,
+) {
+  scenario = Scenario { traffic, seed, packets, connections, buckets }
+  by_bucket = connections_by_bucket(scenario)
+  expect packets_of(scenario).map(packet => plain.Arrival.of(packet, by_bucket))
+    == plain.arrivals(scenario)
 }
 
 test "a seed repeats its traffic, and another seed doesn't" {

@@ -27,9 +27,14 @@ pub type Worker {
   pub readonly handover_delays: List<Duration> = [],
 }
 
-pub fn Worker.new(id: WorkerId, scenario: Scenario) -> Worker {
+// `bucket_sizes` has the number of connections in each bucket.
+pub fn Worker.new(id: WorkerId, scenario: Scenario, bucket_sizes: [Size]) -> Worker {
   buckets = List<Bucket?>.filled_by(scenario.buckets, bucket => {
-    if first_owner(bucket, scenario.workers) == id { Bucket.new() } else { none }
+    if first_owner(bucket, scenario.workers) == id {
+      Bucket.new(bucket_sizes[bucket])
+    } else {
+      none
+    }
   })
 
   Worker { id, passes: scenario.work, buckets }
@@ -44,7 +49,7 @@ pub fn Worker.handle(
 ) -> Handover? {
   // No byte is lost or counted twice: all that come in are on record here, or in the state that
   // goes out.
-  claim bytes_on_record(@buckets) + (if result is some(out) { out.state.bytes() } else { 0 })
+  tested claim bytes_on_record(@buckets) + (if result is some(out) { out.state.bytes() } else { 0 })
     == bytes_on_record(old @buckets) + bytes_in(old message)
 
   match take message {
@@ -65,28 +70,28 @@ spec fn bytes_on_record(buckets: [Bucket?]) -> Int {
 
 spec fn bytes_in(message: Message) -> Int {
   match message {
-    :packets(batch) => batch.sum(packet => packet.size)
+    :packets(batch) => batch.sum(packet => packet.size())
     :release(_) => 0
     :adopt(handover) => handover.state.bytes()
   }
 }
 
 fn Worker.forward(edit self, batch: [Packet]) {
-  claim bytes_on_record(@buckets)
-    == bytes_on_record(old @buckets) + batch.sum(packet => packet.size)
+  tested claim bytes_on_record(@buckets)
+    == bytes_on_record(old @buckets) + batch.sum(packet => packet.size())
 
   for i, packet in batch {
-    // A large table isn't in the cache, so start fetching a later packet's slot now.
+    // With many connections, few are in the cache, so start fetching a later packet's state now.
     if batch.get(i + prefetch_distance) is some(later)
-        and @buckets[later.connection.bucket(@buckets.size)] is some(its_bucket) {
-      its_bucket.prefetch(later.connection)
+        and @buckets[later.bucket()] is some(its_bucket) {
+      its_bucket.prefetch(later.slot())
     }
 
-    edit bucket = @buckets[packet.connection.bucket(@buckets.size)]
-      else panic("a packet reached a worker that doesn't have its bucket")
+    edit bucket =
+      @buckets[packet.bucket()] else panic("a packet reached a worker that doesn't have its bucket")
 
     bucket.record(packet, @passes)
-    @bytes += packet.size
+    @bytes += packet.size()
   }
 }
 

@@ -1,13 +1,13 @@
 import ./bucket { Usage }
-import ./packet { Connection }
+import ./packet { flow_of }
 
 const one_bucket = Scenario { workers: 2, buckets: 1 }
-const ann = Connection { subscriber: 1, server: 9, subscriber_port: 1, server_port: 443 }
+const ann = flow_of(0, 0)
 
 test "a connection's totals and sequence carry on at its new worker" {
-  var first = Worker.new(0, one_bucket), second = Worker.new(1, one_bucket)
+  var first = Worker.new(0, one_bucket, [1]), second = Worker.new(1, one_bucket, [1])
   var left = List<Packet>()
-  packets = List.filled_by(3, i => Packet { connection: ann, size: u16(100 + i), sequence: i })
+  packets = List.filled_by(3, i => Packet.new(ann, u16(100 + i), i))
   start = Clock.monotonic()
 
   expect first.handle(:packets(copy packets[..2]), start, batch => left.extend(batch)) is none
@@ -20,13 +20,13 @@ test "a connection's totals and sequence carry on at its new worker" {
 
   expect left == packets
   expect second.buckets[0] is some(bucket)
-    and bucket.usage_of(ann) is some(Usage { packets: 3, bytes: 303, out_of_order: 0, .. })
+    and bucket.usage_of(0) is Usage { packets: 3, bytes: 303, out_of_order: 0, .. }
 
   expect first.bytes == 201 and second.bytes == 102
   expect first.handover_delays.is_empty() and second.handover_delays == [3ms]
 }
 
 test "buckets start out dealt in turn" {
-  worker = Worker.new(1, Scenario { workers: 3, buckets: 5 })
+  worker = Worker.new(1, Scenario { workers: 3, buckets: 5 }, [1; 5])
   expect worker.buckets.map(bucket => bucket is not none) == [false, true, false, false, true]
 }
