@@ -9,14 +9,24 @@ import ./audit { Audit, audit }
 import ./balancer { Policy, rebalance }
 import ./dispatcher { Dispatcher }
 import ./imbalance { Imbalance }
+import ./inbox { Inbox, Inboxes }
 import ./packet { Packet, WorkerId }
 import ./placement { Move, Placement }
-import ./scenario { Positive, Scenario }
+import ./scenario { Scenario }
 import ./traffic { Traffic }
 import ./worker { Handover, Message, Worker }
 
-// How many packets the dispatcher takes in before it looks at the queues again.
-const burst_size = 64
+// How many packets the dispatcher takes in before it looks at the queues again. It's half of what a
+// queue holds, so that short queues still give quick handovers.
+fn burst_size(scenario: Scenario) -> Int {
+  Int((i128(scenario.batch) * scenario.queue / 2).clamp(64, 2048))
+}
+
+// How many times a thread looks at a queue before it sleeps. Looking only helps if the thread that
+// it's waiting for has a core of its own.
+pub fn polls_for(scenario: Scenario, core_count: Int) -> Size {
+  if scenario.workers < core_count { 100 } else { 0 }
+}
 
 pub data Outcome {
   policy: Policy,
@@ -38,6 +48,7 @@ pub data ThreadRefused { worker: WorkerId }
 pub fn run(
   scenario: Scenario,
   policy: Policy,
+  polls: Size,
   on_move: concurrent fn(Move),
   on_leave: concurrent fn(WorkerId, [Packet]),
 ) -> Outcome {
@@ -47,8 +58,8 @@ pub fn run(
       Threads = cores.Crew<Worker>.new() {
     front = cores.with_threads(
       Threads,
-      () => run_front(scenario, policy, on_move),
-      worker => run_worker(worker, on_leave),
+      () => run_front(scenario, policy, polls, on_move),
+      worker => run_worker(worker, polls, on_leave),
     )
 
     elapsed = Clock.monotonic() - front.started
@@ -66,30 +77,16 @@ pub fn run(
   }
 }
 
-// There's an Inbox for each worker, with its own lock, and `worker` picks one.
-locked port Inboxes = Inbox { handle }
 locked port HandedBack = queue.Queue<Handover> { handle }
 locked port Finished = queue.Queue<Worker> { handle }
 locked port Threads = cores.Crew<Worker>
 
-type Inbox { messages: queue.Queue<Message> }
-
-// No list can outgrow `max_items`, so a larger capacity would act the same.
-fn Inbox.new(capacity: Positive) -> Inbox {
-  Inbox { messages: queue.Queue<Message>.new(min(capacity, Size.max_items())) }
-}
-
-fn Inbox.handle(
-  edit self,
-  _worker: Int,
-  take request: queue.Request<Message>,
-) -> queue.Response<Message> {
-  @messages.handle(request)
-}
-
-fn run_worker(take worker: Worker, on_leave: fn(WorkerId, [Packet])) {
+fn run_worker(take worker: Worker, polls: Size, on_leave: fn(WorkerId, [Packet])) {
   id = worker.id
-  while take queue.pop<Message>(request => Inboxes.handle(id, request)) is :ok(message) {
+  var messages = Deque<Message>()
+  loop {
+    if messages.is_empty() { inbox.receive(id, edit messages, polls) }
+    message = messages.pop_front() else break
     handover = worker.handle(message, Clock.monotonic(), batch => on_leave(id, batch)) else continue
     if not queue.try_put<Handover>(HandedBack.handle, handover) {
       panic("there's room for every bucket")
@@ -104,10 +101,15 @@ type Front {
   traffic: Traffic,
   dispatcher: Dispatcher,
   imbalance: Imbalance,
+  burst_size: Int,
+  polls: Size,
+
+  // The messages for each worker, while they're being delivered.
+  outgoing: List<Deque<Message>>,
   started: MonotonicTime,
 }
 
-fn run_front(scenario: Scenario, policy: Policy, on_move: fn(Move)) -> Front {
+fn run_front(scenario: Scenario, policy: Policy, polls: Size, on_move: fn(Move)) -> Front {
   traffic = Traffic.new(scenario)
   for id in 0..scenario.workers {
     worker = Worker.new(id, scenario, traffic.bucket_sizes)
@@ -119,6 +121,9 @@ fn run_front(scenario: Scenario, policy: Policy, on_move: fn(Move)) -> Front {
     traffic,
     dispatcher: Dispatcher.new(scenario),
     imbalance: Imbalance.new(scenario.workers, scenario.packets.ceil_div(scenario.window)),
+    burst_size: burst_size(scenario),
+    polls,
+    outgoing: List.filled_by(scenario.workers, _ => Deque<Message>()),
     started: Clock.monotonic(),
   }
 
@@ -140,13 +145,13 @@ fn run_front(scenario: Scenario, policy: Policy, on_move: fn(Move)) -> Front {
     front.deliver()
   }
 
-  for id in 0..scenario.workers { queue.close<Message>(request => Inboxes.handle(id, request)) }
+  for id in 0..scenario.workers { Inboxes.close(id) }
   front
 }
 
 fn Front.dispatch(edit self, packet_count: Int) {
-  for done in 0..packet_count by burst_size {
-    for _ in 0..min(burst_size, packet_count - done) { @dispatcher.accept(@traffic.next_packet()) }
+  for done in 0..packet_count by @burst_size {
+    for _ in 0..min(@burst_size, packet_count - done) { @dispatcher.accept(@traffic.next_packet()) }
     while @dispatcher.crossing_count > 0 {
       :ok(handover) = queue.try_pop<Handover>(HandedBack.handle) else break
       @dispatcher.finish_move(handover)
@@ -171,9 +176,10 @@ fn Front.finish_all_moves(edit self) {
 // Waits while a worker's queue is full, so an overloaded worker slows the traffic and drops none.
 fn Front.deliver(edit self) {
   while take @dispatcher.next_delivery() is some(delivery) {
-    to = delivery.to
-    if not queue.put<Message>(request => Inboxes.handle(to, request), take delivery.message) {
-      panic("nothing cancels the dispatcher")
-    }
+    @outgoing[delivery.to].push_back(take delivery.message)
+  }
+
+  for worker in 0..@outgoing.size {
+    if not @outgoing[worker].is_empty() { inbox.send(worker, edit @outgoing[worker], @polls) }
   }
 }

@@ -14,11 +14,12 @@ fn Sightings.packets(self) -> List<Packet> { @left }
 
 // Runs the threads, and compares them with a plain version that has no queues, batches or markers.
 // Returns the number of moves.
-fn expect_same_as_plain(scenario: Scenario, policy: Policy) -> Int {
+fn expect_same_as_plain(scenario: Scenario, policy: Policy, polls: Size = 0) -> Int {
   (outcome, moves, left) = with Witness = Sightings {} {
     ran = run(
       scenario,
       policy,
+      polls,
       move => Witness.see_move(move),
       (_, batch) => Witness.see_packets(batch),
     )
@@ -61,7 +62,8 @@ const small = Scenario {
 
 test "in any order of the threads, even with the smallest queues, a run matches the plain one" {
   scenario = Scenario { ..small, batch: each(1, 4), queue: each(1, 8) }
-  simulate(only: [], () => { expect expect_same_as_plain(scenario, :heaviest) >= 4 })
+  polls = each(0, 1)
+  simulate(only: [], () => { expect expect_same_as_plain(scenario, :heaviest, polls) >= 4 })
 }
 
 type Few = Int where 1 <= it <= 4

@@ -2,6 +2,7 @@
 //
 // Runs the same traffic under each policy, and prints a report that compares them.
 import cli
+import cores
 import io
 import ./balancer { Policy }
 import ./gateway { Outcome }
@@ -25,6 +26,7 @@ fn run(options: Options, policy: Policy) -> Outcome {
     gateway.run(
       options.scenario,
       policy,
+      gateway.polls_for(options.scenario, cores.count()),
       move => if options.trace { Trace.print(move_line(policy, move)) },
       (worker, batch) => if options.trace {
         Trace.print(leave_lines(policy, worker, batch, connections))

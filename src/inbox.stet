@@ -1,0 +1,100 @@
+// The workers' queues. Each has one sender, the dispatcher, and one receiver.
+//
+// Taking a lock that another core had last costs as much as dispatching dozens of packets, and
+// waking a thread as much as thousands. So several messages cross at a time, and a thread that has
+// to wait keeps looking for a while before it sleeps.
+import tasks { Notify }
+import ./packet { WorkerId }
+import ./scenario { Positive }
+import ./worker { Message }
+
+// There's an Inbox for each worker, with its own lock, and the first argument picks one.
+pub locked port Inboxes = Inbox { offer, collect, close }
+
+pub type Inbox {
+  capacity: Positive,
+  messages: Deque<Message> = Deque(),
+
+  // The messages that the worker took along with its current one. They use up room until it's back.
+  taken_ahead: Int = 0,
+  is_closed: Bool = false,
+  room: Bell,
+  arrival: Bell,
+}
+
+// Wakes a thread, but only if it has said that it's going to sleep.
+type Bell { notify: Notify, has_sleeper: Bool = false }
+
+fn Bell.ring(edit self) {
+  if @has_sleeper { @notify.wake_all() }
+  @has_sleeper = false
+}
+
+pub fn Inbox.new(capacity: Positive) -> Inbox {
+  Inbox { capacity, room: Bell { notify: Notify.new() }, arrival: Bell { notify: Notify.new() } }
+}
+
+// Moves in as many messages as fit. If some don't, it returns what to wait on.
+pub fn Inbox.offer(
+  edit self,
+  _worker: Int,
+  edit messages: Deque<Message>,
+  will_sleep: Bool,
+) -> Notify? {
+  while @messages.size + @taken_ahead < @capacity and take messages.pop_front() is some(message) {
+    @messages.push_back(message)
+    @arrival.ring()
+  }
+
+  if messages.is_empty() { return none }
+  @room.has_sleeper = will_sleep
+  @room.notify
+}
+
+// Moves out up to half of the capacity, so that the rest can be refilled meanwhile. If there's
+// nothing yet, it returns what to wait on.
+pub fn Inbox.collect(
+  edit self,
+  _worker: Int,
+  edit messages: Deque<Message>,
+  will_sleep: Bool,
+) -> Notify? {
+  while messages.size < @capacity.ceil_div(2) and take @messages.pop_front() is some(message) {
+    messages.push_back(message)
+  }
+
+  @taken_ahead = max(messages.size - 1, 0)
+  @room.ring()
+  if not messages.is_empty() or @is_closed { return none }
+  @arrival.has_sleeper = will_sleep
+  @arrival.notify
+}
+
+pub fn Inbox.close(edit self, _worker: Int) {
+  @is_closed = true
+  @arrival.ring()
+}
+
+// Empties `messages` into a worker's queue, and waits while that's full.
+pub fn send(worker: WorkerId, edit messages: Deque<Message>, polls: Size) {
+  keep_trying(polls, will_sleep => Inboxes.offer(worker, edit messages, will_sleep))
+}
+
+// Waits for a worker's next messages. `messages` stays empty only if there will be no more.
+pub fn receive(worker: WorkerId, edit messages: Deque<Message>, polls: Size) {
+  keep_trying(polls, will_sleep => Inboxes.collect(worker, edit messages, will_sleep))
+}
+
+// Reading the clock this many times takes about a microsecond, and leaves the lock alone.
+const pause_length = 32
+
+fn keep_trying(polls: Size, attempt: fn(Bool) -> Notify?) {
+  for _ in 0..polls {
+    if attempt(false) is none { return }
+    for _ in 0..pause_length { _ = Clock.monotonic() }
+  }
+
+  while attempt(true) is some(notify) {
+    if notify.wait() is not :woke { panic("nothing cancels a thread") }
+  }
+}
