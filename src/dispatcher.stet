@@ -14,16 +14,17 @@ import ./placement { Load }
 import ./scenario { Positive, Scenario }
 import ./worker { Handover, Marker, Message }
 
-// While a bucket is crossing, `owner` is its new owner and `held` isn't none.
-type Route { owner: WorkerId, held: List<Packet>? = none }
+// A bucket's route is the number of its owner, or else this, which no worker has.
+const is_crossing: u8 = 255
 
-spec fn Route.is_open_to(self, worker: Int) -> Bool { @owner == worker and @held is none }
+type Crossing { to: WorkerId, held: List<Packet> = [] }
 
 pub data Delivery { to: WorkerId, message: Message }
 
 pub type Dispatcher {
   batch_size: Positive,
-  routes: List<Route>,
+  routes: List<u8>,
+  crossings: Map<BucketId, Crossing> = Map(),
 
   // Each worker's unfinished batch.
   batches: List<List<Packet>>,
@@ -31,72 +32,101 @@ pub type Dispatcher {
 
   // The bytes that have arrived for each bucket in this window, whether or not they were held.
   loads: List<Load>,
-  pub readonly crossing_count: Int = 0,
 
   // How many packets were held, over all the moves that have finished.
   pub readonly held_count: Int = 0,
 }
   // No packet is in an unfinished batch while its bucket is crossing, or in the batch of a worker
   // that isn't its owner.
-  claim 1 <= @routes.size <= 65_536
-  claim every worker, batch in @batches {
-    every packet in batch { @routes[packet.bucket()].is_open_to(worker) }
+  tested claim @batches.size <= is_crossing
+  tested claim every worker, batch in @batches {
+    every packet in batch {
+      packet.bucket() < @routes.size and @routes[packet.bucket()] == worker
+    }
   }
 
   // A held packet waits with its own bucket.
-  claim every bucket, route in @routes {
-    if route.held is some(held) {
-      every packet in held { packet.bucket() == bucket }
-    }
+  tested claim every bucket, crossing in @crossings {
+    bucket < @routes.size
+      and @routes[bucket] == is_crossing
+      and every packet in crossing.held { packet.bucket() == bucket }
   }
 
 pub fn Dispatcher.new(scenario: Scenario) -> Dispatcher {
   Dispatcher {
     batch_size: scenario.batch,
-    routes: List.filled_by(scenario.buckets, bucket => Route {
-      owner: first_owner(bucket, scenario.workers),
-    }),
+    routes: List.filled_by(scenario.buckets, bucket => u8(first_owner(bucket, scenario.workers))),
     batches: List.filled_by(scenario.workers, _ => List<Packet>()),
     loads: List<Load>.filled(scenario.buckets, 0),
   }
 }
 
-pub fn Dispatcher.accept(edit self, packet: Packet) {
-  bucket = packet.bucket()
-  @loads[bucket] += packet.size()
-  if edit @routes[bucket].held is some(held) {
-    held.push(packet)
-  } else {
-    @add_to_batch(@routes[bucket].owner, packet)
+pub fn Dispatcher.is_moving(self) -> Bool { not @crossings.is_empty() }
+
+pub fn Dispatcher.accept(edit self, packets: [Packet]) {
+  var done: Size = 0
+  loop {
+    done += fill_batches(packets[done..], @routes, edit @loads, edit @batches, @batch_size)
+    packet = packets.get(done) else return
+    done += 1
+
+    bucket = packet.bucket()
+    @loads[bucket] += packet.size()
+    if @routes[bucket] == is_crossing {
+      edit crossing = @crossings.get(bucket) else panic("a bucket's move was forgotten")
+      crossing.held.push(packet)
+    } else {
+      @add_to_batch(@routes[bucket], packet)
+    }
   }
+}
+
+// Does the common case of `accept`, and returns how many packets it took. It stops at one that has
+// to be held, or would complete a batch.
+simd fn fill_batches(
+  packets: [Packet],
+  routes: [u8],
+  edit loads: [Load],
+  edit batches: [List<Packet>],
+  batch_size: Positive,
+) -> Size {
+  require loads.size == routes.size
+
+  for i, packet in packets {
+    edit batch = batches.get(routes[packet.bucket()]) else return i
+    if batch.size >= batch_size - 1 { return i }
+    batch.push(packet)
+    loads[packet.bucket()] += packet.size()
+  }
+
+  packets.size
 }
 
 pub fn Dispatcher.begin_move(edit self, bucket: BucketId, to: WorkerId, now: MonotonicTime) {
   // The marker goes to the old owner, behind all else that has been sent.
-  claim @outbox.last()
-    == Delivery { to: (old @routes)[bucket].owner, message: :release(Marker { bucket, sent: now }) }
+  tested claim @outbox.last()
+    == Delivery { to: (old @routes)[bucket], message: :release(Marker { bucket, sent: now }) }
 
-  claim @routes[bucket].owner == to and @routes[bucket].held is not none
+  tested claim @routes[bucket] == is_crossing and @crossings.get(bucket) == Crossing { to }
 
-  if @routes[bucket].held is not none { panic("a bucket was moved while it was crossing") }
-  from = @routes[bucket].owner
+  from = @routes[bucket]
+  if from == is_crossing { panic("a bucket was moved while it was crossing") }
   @send_batch(from)
   @outbox.push_back(Delivery { to: from, message: :release(Marker { bucket, sent: now }) })
-  @routes[bucket] = Route { owner: to, held: List<Packet>() }
-  @crossing_count += 1
+  @routes[bucket] = is_crossing
+  @crossings[bucket] = Crossing { to }
 }
 
 pub fn Dispatcher.finish_move(edit self, take handover: Handover) {
   // The state goes to the new owner, ahead of the held packets.
-  claim @outbox.get(old @outbox.size) == Delivery {
-    to: (old @routes)[(old handover).marker.bucket].owner,
-    message: :adopt(old handover),
-  }
+  tested claim (old @crossings).get((old handover).marker.bucket) is some(crossing)
+    and @outbox.get(old @outbox.size) == Delivery { to: crossing.to, message: :adopt(old handover) }
 
   bucket = handover.marker.bucket
-  held = @routes[bucket].held.take() else panic("a bucket that wasn't crossing was handed back")
-  to = @routes[bucket].owner
-  @crossing_count -= 1
+  Crossing { to, held } =
+    @crossings.swap_remove(bucket) else panic("a bucket that wasn't crossing was handed back")
+
+  @routes[bucket] = u8(to)
   @held_count += held.size
   @outbox.push_back(Delivery { to, message: :adopt(handover) })
   for packet in held { @add_to_batch(to, packet) }
@@ -115,7 +145,7 @@ pub fn Dispatcher.end_window(edit self) -> List<Load> {
 pub fn Dispatcher.next_delivery(edit self) -> Delivery? { @outbox.pop_front() }
 
 fn Dispatcher.add_to_batch(edit self, worker: WorkerId, packet: Packet) {
-  proved require @routes[packet.bucket()].is_open_to(worker)
+  proved require packet.bucket() < @routes.size and @routes[packet.bucket()] == worker
 
   @batches[worker].push(packet)
   if @batches[worker].size == @batch_size { @send_batch(worker) }

@@ -7,7 +7,7 @@ const ann = flow_of(0, 0)
 const connection_count = 6
 
 fn Dispatcher.accept_from_ann(edit self, first: Int, last: Int) {
-  for sequence in first..=last { @accept(Packet.new(ann, 100, sequence)) }
+  @accept(List.filled_by(last - first + 1, i => Packet.new(ann, 100, first + i)))
 }
 
 // Empties the outbox, and describes each message after the number of its worker.
@@ -39,11 +39,11 @@ test "a marker follows the last old packet, and new ones are held until the stat
   dispatcher.begin_move(0, 1, now)
   dispatcher.accept_from_ann(2, 5)
   expect dispatcher.end_window() == [600]
-  expect dispatcher.sent() == ["0: [0, 1]", "0: marker"] and dispatcher.crossing_count == 1
+  expect dispatcher.sent() == ["0: [0, 1]", "0: marker"] and dispatcher.is_moving()
 
   dispatcher.finish_move(Handover { marker: Marker { bucket: 0, sent: now }, state: Bucket.new(1) })
   expect dispatcher.sent() == ["1: state", "1: [2, 3, 4]", "1: [5]"]
-  expect dispatcher.crossing_count == 0 and dispatcher.held_count == 4
+  expect not dispatcher.is_moving() and dispatcher.held_count == 4
 }
 
 // A dispatcher and its workers on one thread, so that a test decides who runs next.
@@ -65,11 +65,17 @@ fn Stepper.new(scenario: Scenario) -> Stepper {
   }
 }
 
-fn Stepper.arrive(edit self, connection: Int, size: u16) {
-  flow = flow_of(connection % @dispatcher.routes.size, connection)
-  packet = Packet.new(flow, size, @arrived.count(earlier => earlier.flow() == flow))
-  @arrived.push(packet)
-  @dispatcher.accept(packet)
+// One to three packets arrive together.
+fn Stepper.arrive(edit self, edit rng: random.Rng) {
+  first = @arrived.size
+  for _ in 0..rng.between(1, 3) {
+    connection = rng.below(connection_count)
+    flow = flow_of(connection % @dispatcher.routes.size, connection)
+    sequence = @arrived.count(earlier => earlier.flow() == flow)
+    @arrived.push(Packet.new(flow, u16(rng.between(64, 1500)), sequence))
+  }
+
+  @dispatcher.accept(@arrived[first..])
 }
 
 fn Stepper.run_worker(edit self, id: Int) {
@@ -88,11 +94,11 @@ fn Stepper.run_worker(edit self, id: Int) {
 fn Stepper.take_random_step(edit self, edit rng: random.Rng) {
   worker = rng.below(@workers.size)
   match rng.below(20) {
-    0..=7 => @arrive(rng.below(connection_count), u16(rng.between(64, 1500)))
+    0..=7 => @arrive(edit rng)
     8..=14 => @run_worker(worker)
     15 | 16 => {
       bucket = rng.below(@dispatcher.routes.size)
-      if @dispatcher.routes[bucket].held is none {
+      if not @dispatcher.crossings.has(bucket) {
         @dispatcher.begin_move(bucket, worker, Clock.monotonic())
       }
     }
@@ -126,7 +132,7 @@ test "however the threads take turns, packets leave once and in order, and total
   for _ in 0..300 { stepper.take_random_step(edit rng) }
   stepper.drain()
 
-  expect stepper.dispatcher.crossing_count == 0
+  expect not stepper.dispatcher.is_moving()
   expect stepper.left.size == stepper.arrived.size
   states = stepper.workers.flat_map(worker => worker.buckets.filter_map(bucket => bucket))
   expect states.size == stepper.dispatcher.routes.size

@@ -151,8 +151,8 @@ fn run_front(scenario: Scenario, policy: Policy, polls: Size, on_move: fn(Move))
 
 fn Front.dispatch(edit self, packet_count: Int) {
   for done in 0..packet_count by @burst_size {
-    for _ in 0..min(@burst_size, packet_count - done) { @dispatcher.accept(@traffic.next_packet()) }
-    while @dispatcher.crossing_count > 0 {
+    @traffic.send(min(@burst_size, packet_count - done), packets => @dispatcher.accept(packets))
+    while @dispatcher.is_moving() {
       :ok(handover) = queue.try_pop<Handover>(HandedBack.handle) else break
       @dispatcher.finish_move(handover)
     }
@@ -165,7 +165,7 @@ fn Front.dispatch(edit self, packet_count: Int) {
 // window, and lets the balancer's choices ignore how fast the threads happen to be.
 fn Front.finish_all_moves(edit self) {
   @deliver()
-  while @dispatcher.crossing_count > 0 {
+  while @dispatcher.is_moving() {
     :ok(handover) =
       queue.pop<Handover>(HandedBack.handle) else panic("nothing cancels the dispatcher")
     @dispatcher.finish_move(handover)

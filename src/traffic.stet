@@ -11,7 +11,7 @@ const first_subscriber_port = 49_152
 const connections_per_subscriber = 4
 
 const busy_slots = 1024
-const draws_ahead = 64
+const chunk_size = 256
 
 // Three packets in eight are acknowledgments, one is of middling size, and four are full.
 const sizes: List<PacketSize> = List.filled_by(256, i => match i {
@@ -50,8 +50,8 @@ pub type Traffic {
   // A packet is from a busy connection if a random 14-bit number is below this.
   busy_below: u64,
   left_in_phase: Int = 0,
-  draws: [Draw; draws_ahead] = [Draw {}; draws_ahead],
-  used_draws: Int = draws_ahead,
+  draws: List<Draw> = List.filled(chunk_size, Draw {}),
+  packets: List<Packet> = List.filled(chunk_size, Packet.new(0, min_packet_size, 0)),
 }
 
 pub fn Traffic.new(scenario: Scenario) -> Traffic {
@@ -95,40 +95,64 @@ pub fn Traffic.each_record(self, visit: fn(Sent)) {
   }
 }
 
-pub fn Traffic.next_packet(edit self) -> Packet {
-  if @used_draws == draws_ahead { @draw_ahead() }
-  Draw { sender: position, size } = @draws[@used_draws]
-  @used_draws += 1
-
-  edit sender = @senders[position]
-  packet = Packet.new(sender.flow(), size, sender.packets)
-  sender.packets += 1
-  sender.word += u64(size) << flow_bits
-  if sender.word >= 1 << 63 {
-    @carried_bytes.get_or_insert(sender.flow(), 0) += sender.recent_bytes()
-    sender.word = sender.flow()
+// Makes up the next `count` packets, and passes them on in chunks that fit in the fastest cache.
+pub fn Traffic.send(edit self, count: Int, accept: fn([Packet])) {
+  var left = count
+  while left > 0 {
+    if @left_in_phase == 0 { @begin_phase() }
+    size = min(min(left, @left_in_phase), chunk_size)
+    draw(edit @rng, @busy, @busy_below, @senders, edit @draws[..size])
+    make_packets(@draws[..size], edit @senders, edit @carried_bytes, edit @packets[..size])
+    accept(@packets[..size])
+    @left_in_phase -= size
+    left -= size
   }
-
-  packet
 }
 
-// With many connections, few senders are in the cache, so this starts fetching a run of them.
-fn Traffic.draw_ahead(edit self) {
-  for i in 0..draws_ahead {
-    if @left_in_phase == 0 { @begin_phase() }
-    @left_in_phase -= 1
-
+// With many connections, few senders are in the cache, so this also starts fetching them.
+simd fn draw(
+  edit rng: random.Rng,
+  busy: [u32; busy_slots],
+  busy_below: u64,
+  senders: [Sender],
+  edit draws: [Draw],
+) {
+  var local = copy rng
+  count = u64(u32(senders.size))
+  for edit draw in draws {
     // One number makes every choice. Both senders are worked out so that choosing needs no branch.
-    bits = @rng.next()
-    busy_sender = @busy[(bits >> 8) % busy_slots]
-    is_busy = (bits >> 18) & 0x3fff < @busy_below
-    any_sender = u32(((bits >> 32) * u64(@scenario.connections)) >> 32)
+    bits = local.next()
+    busy_sender = busy[(bits >> 8) % busy_slots]
+    is_busy = (bits >> 18) & 0x3fff < busy_below
+    any_sender = u32(((bits >> 32) * count) >> 32)
     sender = if is_busy { busy_sender } else { any_sender }
-    @senders.prefetch(sender)
-    @draws[i] = Draw { sender, size: sizes[bits & 0xff] }
+    senders.prefetch(sender)
+    draw = Draw { sender, size: sizes[bits & 0xff] }
   }
 
-  @used_draws = 0
+  rng = local
+}
+
+simd fn make_packets(
+  draws: [Draw],
+  edit senders: [Sender],
+  edit carried_bytes: Map<Flow, Int>,
+  edit packets: [Packet],
+) {
+  require packets.size == draws.size
+
+  for i, draw in draws {
+    edit sender = senders[draw.sender]
+    packets[i] = Packet.new(sender.flow(), draw.size, sender.packets)
+    sender.packets += 1
+    sender.word += u64(draw.size) << flow_bits
+    if sender.word >= 1 << 63 { sender.carry(edit carried_bytes) }
+  }
+}
+
+fn Sender.carry(edit self, edit carried_bytes: Map<Flow, Int>) {
+  carried_bytes.get_or_insert(@flow(), 0) += @recent_bytes()
+  @word = @flow()
 }
 
 // The busiest connection gets twice the packets of the second, three times the third's, and so on.

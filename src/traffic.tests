@@ -1,9 +1,15 @@
 import ./plain
 import ./scenario { Pattern }
 
+fn Traffic.next_packets(edit self, count: Int) -> List<Packet> {
+  var packets = List<Packet>()
+  @send(count, chunk => packets.extend(chunk))
+  packets
+}
+
 fn packets_of(scenario: Scenario) -> List<Packet> {
   var traffic = Traffic.new(scenario)
-  List.filled_by(scenario.packets, _ => traffic.next_packet())
+  traffic.next_packets(scenario.packets)
 }
 
 // Returns the worker that would get the most of these packets if nothing moved, and its percentage.
@@ -16,7 +22,7 @@ fn busiest_worker(packets: [Packet]) -> (Int, Int) {
 
 fn expect_exact_records(scenario: Scenario) {
   var traffic = Traffic.new(scenario), records = List<Sent>()
-  packets = List.filled_by(scenario.packets, _ => traffic.next_packet())
+  packets = traffic.next_packets(scenario.packets)
   traffic.each_record(sent => records.push(sent))
   expect Set.of(records.map(sent => sent.flow)).size == scenario.connections
   expect Set.of(connections_by_bucket(scenario).flatten()).size == scenario.connections
