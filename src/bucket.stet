@@ -1,5 +1,5 @@
 // The state of the connections in one bucket, and the work that's done on each of their packets.
-import ./packet { Packet, Slot, max_packet_size }
+import ./packet { Packet, Slot }
 
 pub data Usage {
   packets: Int = 0,
@@ -41,8 +41,8 @@ pub fn Bucket.usage_of(self, slot: Slot) -> Usage {
   }
 }
 
-// `passes` is how many times to read the packet's payload.
-pub inline fn Bucket.record(edit self, packet: Packet, passes: u8) {
+// `update` is given the connection's checksum, and returns what it is after this packet.
+pub inline fn Bucket.record(edit self, packet: Packet, update: fn(u64) -> u64) {
   tested claim @bytes() == (old self).bytes() + packet.size()
 
   slot = packet.slot()
@@ -50,8 +50,10 @@ pub inline fn Bucket.record(edit self, packet: Packet, passes: u8) {
   edit state = @states[slot]
   state.next_sequence = packet.sequence + 1
   state.bytes += packet.size()
-  state.checksum = inspect(state.checksum, packet, passes)
+  state.checksum = update(state.checksum)
 }
+
+pub fn Bucket.checksum(self, slot: Slot) -> u64 { @states[slot].checksum }
 
 fn Bucket.record_disorder(edit self, packet: Packet) {
   var by_slot = @disorder.take() else Box.of(Map<Slot, Disorder>())
@@ -59,23 +61,4 @@ fn Bucket.record_disorder(edit self, packet: Packet) {
   disorder.packets += 1
   disorder.skipped += packet.sequence - @states[packet.slot()].next_sequence
   @disorder = by_slot
-}
-
-// Every packet's payload is the start of this.
-const payload: List<u64> =
-  List.filled_by(max_packet_size.ceil_div(8), i => u64(i + 1) *% 0x9e37_79b9_7f4a_7c15)
-
-// Stands in for a gateway's real work, such as encryption, and like that takes a time that grows
-// with the packet's size.
-fn inspect(previous: u64, packet: Packet, passes: u8) -> u64 {
-  var checksum = mix(previous, u64(packet.sequence))
-  for _ in 0..passes {
-    for word in payload[..packet.size().ceil_div(8)] { checksum = mix(checksum, word) }
-  }
-
-  checksum
-}
-
-fn mix(checksum: u64, word: u64) -> u64 {
-  ((checksum ^ word) *% 0xbf58_476d_1ce4_e5b9).rotate_left(29)
 }

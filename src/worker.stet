@@ -1,6 +1,7 @@
 // A worker keeps the state of the buckets that it owns, and acts on its messages in order.
 import ./bucket { Bucket }
-import ./packet { BucketId, Packet, WorkerId, first_owner }
+import ./packet { BucketId, Flow, Packet, WorkerId, bucket_of, first_owner, slot_of }
+import ./payload { Reader, max_run, mix }
 import ./scenario { Scenario }
 
 const prefetch_distance = 12
@@ -16,6 +17,7 @@ pub type Message = packets(List<Packet>) | release(Marker) | adopt(Handover)
 pub type Worker {
   pub readonly id: WorkerId,
   passes: u8,
+  reader: Box<Reader> = Reader.new(),
 
   // There's an entry for every bucket, which is none unless this worker has its state.
   pub readonly buckets: List<Bucket?>,
@@ -80,19 +82,37 @@ fn Worker.forward(edit self, batch: [Packet]) {
   tested claim bytes_on_record(@buckets)
     == bytes_on_record(old @buckets) + batch.sum(packet => packet.size())
 
-  for i, packet in batch {
-    // With many connections, few are in the cache, so start fetching a later packet's state now.
-    if batch.get(i + prefetch_distance) is some(later)
-        and @buckets[later.bucket()] is some(its_bucket) {
-      its_bucket.prefetch(later.slot())
+  if @passes == 0 {
+    for i, packet in batch {
+      if batch.get(i + prefetch_distance) is some(later) { prefetch(@buckets, later.flow()) }
+      @bytes += record(edit @buckets, packet, checksum => mix(checksum, u64(packet.sequence)))
     }
 
-    edit bucket =
-      @buckets[packet.bucket()] else panic("a packet reached a worker that doesn't have its bucket")
-
-    bucket.record(packet, @passes)
-    @bytes += packet.size()
+    return
   }
+
+  edit reader = @reader.value
+  for run in batch.chunks(max_run) {
+    reader.read(run, @passes, flow => prefetch(@buckets, flow), flow => checksum_of(@buckets, flow))
+    for i, packet in run {
+      @bytes += record(edit @buckets, packet, _ => reader.checksums[i])
+    }
+  }
+}
+
+inline fn prefetch(buckets: [Bucket?], flow: Flow) {
+  if buckets[bucket_of(flow)] is some(bucket) { bucket.prefetch(slot_of(flow)) }
+}
+
+inline fn checksum_of(buckets: [Bucket?], flow: Flow) -> u64 {
+  bucket = buckets[bucket_of(flow)] else panic("a packet reached a worker without its bucket")
+  bucket.checksum(slot_of(flow))
+}
+
+inline fn record(edit buckets: [Bucket?], packet: Packet, update: fn(u64) -> u64) -> Int {
+  edit bucket = buckets[packet.bucket()] else panic("a packet reached a worker without its bucket")
+  bucket.record(packet, update)
+  packet.size()
 }
 
 fn Worker.release(edit self, marker: Marker) -> Handover {

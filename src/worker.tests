@@ -1,5 +1,7 @@
+import random
 import ./bucket { Usage }
 import ./packet { flow_of }
+import ./plain
 
 const one_bucket = Scenario { workers: 2, buckets: 1 }
 const ann = flow_of(0, 0)
@@ -29,4 +31,45 @@ test "a connection's totals and sequence carry on at its new worker" {
 test "buckets start out dealt in turn" {
   worker = Worker.new(1, Scenario { workers: 3, buckets: 5 }, [1; 5])
   expect worker.buckets.map(bucket => bucket is not none) == [false, true, false, false, true]
+}
+
+fn checksum_after(sequences: [Int], work: u8 = 1) -> u64 {
+  var worker = Worker.new(0, Scenario { ..one_bucket, work }, [1])
+  worker.forward(sequences.map(sequence => Packet.new(ann, 100, sequence)))
+  checksum_of(worker.buckets, ann)
+}
+
+test "the checksum depends on the order and on the passes" {
+  expect checksum_after([0, 1]) != checksum_after([1, 0])
+  expect checksum_after([0, 1], work: 1) != checksum_after([0, 1], work: 2)
+}
+
+// Sends two batches, in which the first connections are the busiest.
+fn expect_plain_checksums(seed: Int, connections: Int, batch_size: Int, work: u8) {
+  var rng = random.new(seed), model = Map<Flow, (Int, u64)>()
+  var worker = Worker.new(0, Scenario { workers: 1, buckets: 3, work }, [connections; 3])
+  for _ in 0..2 {
+    worker.forward(List.filled_by(batch_size, _ => {
+      connection = rng.below(rng.between(1, connections))
+      flow = flow_of(connection % 3, connection)
+      size = rng.choice([64, 65, 1500, rng.between(64, 1500)]) else panic("there are four")
+      (sequence, checksum) = model.get(flow) else (0, 0)
+      model[flow] = (sequence + 1, plain.checksum(checksum, sequence, size, work))
+      Packet.new(flow, u16(size), sequence)
+    }))
+  }
+
+  for flow, (_, checksum) in model { expect checksum_of(worker.buckets, flow) == checksum }
+}
+
+type Some = Int where 1 <= it <= 24
+type Passes = u8 where it <= 3
+
+test "the checksums are the plain ones" (seed: Int, connections: Some, size: Some, work: Passes) {
+  expect_plain_checksums(seed, connections, size, work)
+}
+
+test "the checksums are the plain ones in long batches, and with many passes" {
+  expect_plain_checksums(1, each(1, 5, 3000), each(max_run, max_run + 1), 1)
+  expect_plain_checksums(1, 3, 4, 255)
 }
