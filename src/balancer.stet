@@ -1,4 +1,5 @@
 // The policies, which choose among the moves that the placement allows.
+import masks
 import ./packet { BucketId, WorkerId }
 import ./placement { Load, Move, Placement }
 
@@ -30,9 +31,9 @@ fn Policy.choose(self, placement: Placement, from: WorkerId, to: WorkerId) -> Bu
   gap = placement.worker_loads[from] - placement.worker_loads[to]
   match self {
     :fixed => none
-    :heaviest => best_bucket(placement, from, to, load => -load)
+    :heaviest => nearest_bucket(placement, from, to, 2 * gap)
     :patient if is_tolerable(placement.worker_loads, from) => none
-    :best_fit | :patient => best_bucket(placement, from, to, load => (gap - 2 * load).abs())
+    :best_fit | :patient => nearest_bucket(placement, from, to, gap)
   }
 }
 
@@ -41,19 +42,46 @@ fn is_tolerable(worker_loads: [Int], worker: WorkerId) -> Bool {
     <= i128(worker_loads.sum()) * (100 + tolerated_percent)
 }
 
-// Of the buckets that may move, returns the first whose load has the lowest penalty.
-fn best_bucket(
+// Of the buckets that may move, returns the first whose load is nearest to half of `target`.
+simd fn nearest_bucket(
   placement: Placement,
   from: WorkerId,
   to: WorkerId,
-  penalty: fn(Load) -> Int,
+  target: Int,
 ) -> BucketId? {
-  var best: BucketId? = none, lowest = Int.max_value()
-  for bucket, assignment in placement.buckets {
-    if assignment.owner != from or not placement.may_move(bucket, to) { continue }
-    candidate = penalty(assignment.load)
-    if candidate < lowest { (best, lowest) = (bucket, candidate) }
+  var best: BucketId? = none, distance = Int.max_value()
+
+  // Only a load between these can do better, and few are, so buckets are screened 64 at a time.
+  var above = 0, below = placement.worker_loads[from] - placement.worker_loads[to]
+  for first in 0..placement.owners.size by 64 {
+    var candidates =
+      screen(placement.owners[first..], placement.loads[first..], u8(from), above, below)
+    while candidates != 0 {
+      bucket = first + masks.first_set_bit(candidates)
+      candidates = masks.clear_first_set_bit(candidates)
+      own_distance = (target - 2 * placement.loads[bucket]).abs()
+      if own_distance >= distance or not placement.may_move(bucket, to) { continue }
+      (best, distance) = (bucket, own_distance)
+      (above, below) = (max(above, (target - distance) / 2), min(below, (target + distance) / 2))
+    }
   }
 
   best
+}
+
+// Has a bit for each of the first 64 buckets that has this owner, and a load between the two.
+inline fn screen(owners: [u8], loads: [Load], owner: u8, above: Int, below: Int) -> u64 {
+  require loads.size == owners.size
+
+  if owners.size >= 64 {
+    return masks.bitmask_x64(i => owners[i] == owner)
+      & masks.bitmask_x64(i => (above < loads[i]) & (loads[i] < below))
+  }
+
+  var found: u64 = 0
+  for i, load in loads {
+    found |= u64(Int((owners[i] == owner) & (above < load) & (load < below))) << i
+  }
+
+  found
 }

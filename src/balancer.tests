@@ -1,3 +1,5 @@
+import random
+import ./plain
 import ./scenario { Scenario }
 
 // Even buckets start on worker 0, and odd ones on worker 1.
@@ -71,4 +73,26 @@ test "ties go to the lowest worker and the lowest bucket" {
   placement.begin_round([5, 5, 0, 0, 5, 5, 0, 0])
   expect rebalance(edit placement, :best_fit, 1)
     == [Move { round: 1, bucket: 0, from: 0, to: 2, load: 5 }]
+}
+
+type Many = Int where 1 <= it <= 200
+
+// Low loads make for many ties.
+test "with any number of buckets, the moves are the plain version's" (
+  policy: Policy,
+  seed: Int,
+  buckets: Many,
+  highest_load: Many,
+  extra_workers: SmallCount,
+  cooldown: SmallCount,
+) {
+  scenario = Scenario { workers: 1 + extra_workers, buckets, cooldown }
+  var rng = random.new(seed)
+  var placement = Placement.new(scenario)
+  var model = plain.Balancer.new(scenario)
+  for _ in 0..4 {
+    loads = List.filled_by(buckets, _ => rng.between(0, highest_load))
+    placement.begin_round(loads.map(load => Load(load)))
+    expect rebalance(edit placement, policy, scenario.moves) == model.rebalance(policy, loads)
+  }
 }

@@ -6,11 +6,14 @@ import ./scenario { Scenario }
 // The bytes that arrived during one window.
 pub type Load = Int where it >= 0
 
-pub data Assignment { owner: WorkerId, load: Load = 0, moved_in_round: Size? = none }
 pub data Move { round: Int, bucket: BucketId, from: WorkerId, to: WorkerId, load: Load }
 
 pub type Placement {
-  pub readonly buckets: List<Assignment>,
+  // These have an item for each bucket, and are kept apart so that a policy can search them
+  // quickly.
+  pub readonly owners: List<u8>,
+  pub readonly loads: List<Load>,
+  moved_in_round: List<Size?>,
   pub readonly worker_loads: List<Int>,
 
   // Each window's measurement begins a round, and the first is round 1.
@@ -19,95 +22,97 @@ pub type Placement {
   // How many more rounds a bucket stays put for, after the one in which it moved.
   cooldown: Size,
 }
-  claim every worker in 0..@worker_loads.size { @worker_loads[worker] == load_of(@buckets, worker) }
+  tested claim @loads.size == @owners.size and @moved_in_round.size == @owners.size
+  tested claim every worker in 0..@worker_loads.size {
+    @worker_loads[worker] == load_of(@owners, @loads, worker)
+  }
 
-spec fn load_of(buckets: [Assignment], worker: Int) -> Int {
-  buckets.sum(bucket => if bucket.owner == worker { bucket.load } else { 0 })
+spec fn load_of(owners: [u8], loads: [Load], worker: Int) -> Int {
+  range_list(0, owners.size).sum(bucket => if owners[bucket] == worker { loads[bucket] } else { 0 })
 }
 
 pub fn Placement.new(scenario: Scenario) -> Placement {
   claim result.cooldown == scenario.cooldown
 
-  buckets = List.filled_by(scenario.buckets, bucket => Assignment {
-    owner: first_owner(bucket, scenario.workers),
-  })
-
+  owners = List.filled_by(scenario.buckets, bucket => u8(first_owner(bucket, scenario.workers)))
+  loads = List<Load>.filled(scenario.buckets, 0)
+  worker_loads = add_up(owners, loads, scenario.workers)
   Placement {
-    buckets,
-    worker_loads: add_up(buckets, scenario.workers),
+    owners,
+    loads,
+    moved_in_round: List<Size?>.filled(scenario.buckets, none),
+    worker_loads,
     cooldown: scenario.cooldown,
   }
 }
 
 // `loads` has the load of each bucket in the window that just ended.
-pub fn Placement.begin_round(edit self, loads: [Load]) {
-  require loads.size == @buckets.size
+pub fn Placement.begin_round(edit self, take loads: List<Load>) {
+  require loads.size == @owners.size
 
   // A measurement moves nothing, and forgets no cooling-off period.
-  claim @round == old @round + 1 and @cooldown == old @cooldown
-  claim @buckets.size == loads.size
-  claim every i in 0..loads.size {
-    @buckets[i] == Assignment { ..(old @buckets)[i], load: loads[i] }
-  }
+  tested claim @round == old @round + 1 and @cooldown == old @cooldown
+  tested claim @owners == old @owners and @moved_in_round == old @moved_in_round
+  tested claim @loads == old loads
 
-  for i, load in loads { @buckets[i].load = load }
-  @worker_loads = add_up(@buckets, @worker_loads.size)
+  @worker_loads = add_up(@owners, loads, @worker_loads.size)
+  @loads = loads
   @round += 1
 }
 
-fn add_up(buckets: [Assignment], worker_count: Size) -> List<Int> {
-  claim result.size == worker_count
-  claim every worker in 0..worker_count { result[worker] == load_of(buckets, worker) }
+fn add_up(owners: [u8], loads: [Load], worker_count: Size) -> List<Int> {
+  require loads.size == owners.size
+  tested claim result.size == worker_count
+  tested claim every worker in 0..worker_count { result[worker] == load_of(owners, loads, worker) }
 
-  var loads = List.filled(worker_count, 0)
-  for bucket in buckets { loads[bucket.owner] += bucket.load }
+  var totals = List.filled(worker_count, 0)
+  for bucket, owner in owners { totals[owner] += loads[bucket] }
 
-  loads
+  totals
 }
 
 pub fn Placement.may_move(self, bucket: BucketId, to: WorkerId) -> Bool {
-  Assignment { owner, load, moved_in_round } = @buckets[bucket]
-  if moved_in_round is some(moved) and @round - moved <= @cooldown { return false }
-  0 < load < @worker_loads[owner] - @worker_loads[to]
+  if @moved_in_round[bucket] is some(moved) and @round - moved <= @cooldown { return false }
+  0 < @loads[bucket] < @worker_loads[@owners[bucket]] - @worker_loads[to]
 }
 
 // Assigns the bucket to `to` if the rule allows it, and otherwise changes nothing.
 pub fn Placement.try_move(edit self, bucket: BucketId, to: WorkerId) -> Move? {
-  require bucket < @buckets.size, to < @worker_loads.size
+  require bucket < @owners.size, to < @worker_loads.size
 
-  spec before = old @buckets
-  spec moving = before[bucket]
-  spec after = before[..bucket]
-    + [Assignment { ..moving, owner: to, moved_in_round: old @round }]
-    + before[bucket + 1..]
-
-  spec busier_load = load_of(before, moving.owner)
-  spec is_cooling_off = moving.moved_in_round is some(moved) and old @round <= moved + old @cooldown
+  spec before = old @owners
+  spec after = before[..bucket] + [u8(to)] + before[bucket + 1..]
+  spec owner = before[bucket]
+  spec last_moves = old @moved_in_round
+  spec busier_load = load_of(before, old @loads, owner)
+  spec is_cooling_off = last_moves[bucket] is some(moved) and old @round <= moved + old @cooldown
 
   // The bucket moves exactly when it isn't cooling off, and both workers would end up below where
   // its owner is now.
-  claim (result is not none)
+  tested claim (result is not none)
     == (not is_cooling_off
-      and load_of(after, moving.owner) < busier_load
-      and load_of(after, to) < busier_load)
+      and load_of(after, @loads, owner) < busier_load
+      and load_of(after, @loads, to) < busier_load)
 
-  claim @round == old @round and @cooldown == old @cooldown
-  claim if result is some(move) {
-    @buckets == after
-      and move == Move { round: @round, bucket, from: moving.owner, to, load: moving.load }
+  tested claim @round == old @round and @cooldown == old @cooldown and @loads == old @loads
+  tested claim if result is some(move) {
+    @owners == after
+      and @moved_in_round == last_moves[..bucket] + [some(@round)] + last_moves[bucket + 1..]
+      and move == Move { round: @round, bucket, from: owner, to, load: @loads[bucket] }
   } else {
-    @buckets == before
+    @owners == before and @moved_in_round == last_moves
   }
 
   // No worker is pushed up to the highest load that there was, or past it.
-  claim every worker in 0..@worker_loads.size {
+  tested claim every worker in 0..@worker_loads.size {
     @worker_loads[worker] <= (old @worker_loads)[worker]
       or (old @worker_loads).any(load => @worker_loads[worker] < load)
   }
 
   if not @may_move(bucket, to) { return none }
-  Assignment { owner: from, load, .. } = @buckets[bucket]
-  @buckets[bucket] = Assignment { owner: to, load, moved_in_round: @round }
+  (from, load) = (@owners[bucket], @loads[bucket])
+  @owners[bucket] = u8(to)
+  @moved_in_round[bucket] = @round
   @worker_loads[from] -= load
   @worker_loads[to] += load
   Move { round: @round, bucket, from, to, load }
