@@ -1,7 +1,8 @@
 // Makes up subscriber traffic, and keeps its own record of what each connection has sent.
 import random
-import ./packet { Connection, Flow, Packet, PacketSize, WorkerId }
-import ./packet { bucket_of, first_owner, flow_bits, flow_of, max_packet_size, min_packet_size }
+import ./draws { Draw, Odds, block_size, busy_slot_of, busy_slots, sender_of, size_of }
+import ./packet { Connection, Flow, Packet, WorkerId }
+import ./packet { bucket_of, first_owner, flow_bits, flow_of, min_packet_size }
 import ./scenario { Scenario }
 
 const first_subscriber: u32 = 0x6440_0000  // 100.64.0.0, the block that's kept for providers
@@ -10,28 +11,21 @@ const server_count = 1 << 17
 const first_subscriber_port = 49_152
 const connections_per_subscriber = 4
 
-const busy_slots = 1024
 const chunk_size = 256
-
-// Three packets in eight are acknowledgments, one is of middling size, and four are full.
-const sizes: List<PacketSize> = List.filled_by(256, i => match i {
-  0..=95 => u16(min_packet_size + i / 4)
-  96..=127 => u16(200 + (i - 96) * 37)
-  else => u16(max_packet_size)
-})
+const prefetch_distance = 32
 
 // What one connection has sent.
 pub data Sent { flow: Flow, packets: Int, bytes: Int }
 
 // Senders are read at random, so they're kept to 16 bytes. `word` has the flow, and above that the
-// bytes that haven't been carried yet. They're carried when they reach its top bit.
+// bytes that haven't been carried yet.
 type Sender { word: u64, packets: Int = 0 }
+
+// Bytes are carried once they reach the top bit, which leaves room for many chunks.
+const carry_from: u64 = 1 << 63
 
 fn Sender.flow(self) -> Flow { @word % (1 << flow_bits) }
 fn Sender.recent_bytes(self) -> Int { Int(@word >> flow_bits) }
-
-// A packet that's still to come. `sender` is a position in `senders`.
-type Draw { sender: u32 = 0, size: PacketSize = min_packet_size }
 
 pub type Traffic {
   scenario: Scenario,
@@ -44,13 +38,18 @@ pub type Traffic {
   // How many connections each bucket has.
   pub readonly bucket_sizes: List<Size>,
 
-  // Positions in `senders`. The busier a connection is, the more slots it has.
-  busy: [u32; busy_slots] = [0; busy_slots],
+  // Positions in `senders`. The busier a connection is, the more slots it has. It has a 0 for any
+  // other slot that a draw can name.
+  busy: [u32; 2 * busy_slots] = [0; 2 * busy_slots],
+  odds: Odds,
 
-  // A packet is from a busy connection if a random 14-bit number is below this.
-  busy_below: u64,
+  // The packets of this phase that haven't been drawn.
   left_in_phase: Int = 0,
-  draws: List<Draw> = List.filled(chunk_size, Draw {}),
+
+  // Those from `next_draw` up to `draw_count` are still to be sent. The rest are only prefetched.
+  draws: List<Draw> = List.filled(block_size + prefetch_distance, 0),
+  next_draw: Size = 0,
+  draw_count: Size = 0,
   packets: List<Packet> = List.filled(chunk_size, Packet.new(0, min_packet_size, 0)),
 }
 
@@ -63,8 +62,12 @@ pub fn Traffic.new(scenario: Scenario) -> Traffic {
     Sender { word: flow_of(bucket, slot) }
   })
 
-  busy_below = u64(scenario.traffic.busy_percent * 0x4000 / 100)
-  Traffic { scenario, rng, senders, bucket_sizes, busy_below }
+  odds = Odds {
+    busy_below: u16(scenario.traffic.busy_percent * 0x4000 / 100),
+    connections: u32(scenario.connections),
+  }
+
+  Traffic { scenario, rng, senders, bucket_sizes, odds }
 }
 
 // Lists the connection in each slot of each bucket. Only a trace needs their addresses.
@@ -99,60 +102,62 @@ pub fn Traffic.each_record(self, visit: fn(Sent)) {
 pub fn Traffic.send(edit self, count: Int, accept: fn([Packet])) {
   var left = count
   while left > 0 {
-    if @left_in_phase == 0 { @begin_phase() }
-    size = min(min(left, @left_in_phase), chunk_size)
-    draw(edit @rng, @busy, @busy_below, @senders, edit @draws[..size])
-    make_packets(@draws[..size], edit @senders, edit @carried_bytes, edit @packets[..size])
+    if @next_draw == @draw_count { @draw_ahead() }
+    size = min(min(left, @draw_count - @next_draw), chunk_size)
+    draws = @draws[@next_draw..][..size + prefetch_distance]
+    if make_packets(draws, @busy, edit @senders, edit @packets[..size]) { @carry(size) }
     accept(@packets[..size])
-    @left_in_phase -= size
+    @next_draw += size
     left -= size
   }
 }
 
-// With many connections, few senders are in the cache, so this also starts fetching them.
-simd fn draw(
-  edit rng: random.Rng,
-  busy: [u32; busy_slots],
-  busy_below: u64,
-  senders: [Sender],
-  edit draws: [Draw],
-) {
-  var local = copy rng
-  count = u64(u32(senders.size))
-  for edit draw in draws {
-    // One number makes every choice. Both senders are worked out so that choosing needs no branch.
-    bits = local.next()
-    busy_sender = busy[(bits >> 8) % busy_slots]
-    is_busy = (bits >> 18) & 0x3fff < busy_below
-    any_sender = u32(((bits >> 32) * count) >> 32)
-    sender = if is_busy { busy_sender } else { any_sender }
-    senders.prefetch(sender)
-    draw = Draw { sender, size: sizes[bits & 0xff] }
-  }
-
-  rng = local
+// It stops at the end of the phase, since beginning the next takes random numbers too.
+fn Traffic.draw_ahead(edit self) {
+  if @left_in_phase == 0 { @begin_phase() }
+  (@next_draw, @draw_count) = (0, min(@left_in_phase, block_size))
+  @odds.fill(edit @draws[..@draw_count], edit @rng)
+  @left_in_phase -= @draw_count
 }
 
+// Returns whether any of their senders has bytes to carry.
 simd fn make_packets(
   draws: [Draw],
+  busy: [u32; 2 * busy_slots],
   edit senders: [Sender],
-  edit carried_bytes: Map<Flow, Int>,
   edit packets: [Packet],
-) {
-  require packets.size == draws.size
+) -> Bool {
+  require draws.size == packets.size + prefetch_distance
 
-  for i, draw in draws {
-    edit sender = senders[draw.sender]
-    packets[i] = Packet.new(sender.flow(), draw.size, sender.packets)
-    sender.packets += 1
-    sender.word += u64(draw.size) << flow_bits
-    if sender.word >= 1 << 63 { sender.carry(edit carried_bytes) }
+  var all_words: u64 = 0
+  for i, edit packet in packets {
+    // With many connections, few but the busy ones are in the cache.
+    senders.prefetch(sender_of(draws[i + prefetch_distance]))
+
+    edit sender = senders[position_of(draws[i], busy)]
+    size = size_of(draws[i])
+    Sender { word, packets: sent } = sender
+    packet = Packet.new(sender.flow(), size, sent)
+    sender = Sender { word: word + (u64(size) << flow_bits), packets: sent + 1 }
+    all_words |= word
   }
+
+  all_words >= carry_from
 }
 
-fn Sender.carry(edit self, edit carried_bytes: Map<Flow, Int>) {
-  carried_bytes.get_or_insert(@flow(), 0) += @recent_bytes()
-  @word = @flow()
+// One of the two is 0, so choosing between them needs no branch.
+fn position_of(draw: Draw, busy: [u32; 2 * busy_slots]) -> Int {
+  sender_of(draw) + busy[busy_slot_of(draw)]
+}
+
+// Carries the bytes of those who sent the next `count` draws, where it's due.
+fn Traffic.carry(edit self, count: Size) {
+  for draw in @draws[@next_draw..][..count] {
+    edit sender = @senders[position_of(draw, @busy)]
+    if sender.word < carry_from { continue }
+    @carried_bytes.get_or_insert(sender.flow(), 0) += sender.recent_bytes()
+    sender.word = sender.flow()
+  }
 }
 
 // The busiest connection gets twice the packets of the second, three times the third's, and so on.

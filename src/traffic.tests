@@ -91,3 +91,16 @@ test "shifting traffic overloads each worker at some time" {
   expect phases.all(phase => phase.1 >= 68)
   expect Set.of(phases.map(phase => phase.0)).size == 3
 }
+
+test "the traffic is the plain version's when a phase has a whole block, however it's asked for" {
+  scenario = Scenario {
+    traffic: each(Pattern.even, :hotspot),
+    packets: block_size + 300,
+    connections: 99,
+  }
+
+  var traffic = Traffic.new(scenario)
+  packets = traffic.next_packets(7) + traffic.next_packets(scenario.packets - 7)
+  by_bucket = connections_by_bucket(scenario)
+  expect packets.map(packet => plain.Arrival.of(packet, by_bucket)) == plain.arrivals(scenario)
+}
