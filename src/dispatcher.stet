@@ -9,13 +9,20 @@
 //
 // This module never waits. It only lists what to send, and whoever runs it has to deliver each
 // worker's messages in that order.
-import ./packet { BucketId, Packet, WorkerId, first_owner }
+import ./packet { BucketId, Packet, WorkerId, first_owner, min_packet_size }
 import ./placement { Load }
 import ./scenario { Positive, Scenario }
 import ./worker { Handover, Marker, Message }
 
-// A bucket's route is the number of its owner, or else this, which no worker has.
-const is_crossing: u8 = 255
+// The most packets that are sorted together.
+const tray_size = 256
+
+// Packets are sorted into a tray for each route, which needs no test of whether a batch is full.
+// Each tray is then emptied in one copy.
+type Tray {
+  packets: [Packet; tray_size] = [Packet.new(0, min_packet_size, 0); tray_size],
+  count: Size = 0,
+}
 
 type Crossing { to: WorkerId, held: List<Packet> = [] }
 
@@ -23,8 +30,11 @@ pub data Delivery { to: WorkerId, message: Message }
 
 pub type Dispatcher {
   batch_size: Positive,
+
+  // A bucket's route is the number of its owner. While it's crossing, it's the number of workers.
   routes: List<u8>,
   crossings: Map<BucketId, Crossing> = Map(),
+  trays: List<Tray>,
 
   // Each worker's unfinished batch.
   batches: List<List<Packet>>,
@@ -38,7 +48,8 @@ pub type Dispatcher {
 }
   // No packet is in an unfinished batch while its bucket is crossing, or in the batch of a worker
   // that isn't its owner.
-  tested claim @batches.size <= is_crossing
+  tested claim @trays.size == @batches.size + 1
+  tested claim every tray in @trays { tray.count == 0 }
   tested claim every worker, batch in @batches {
     every packet in batch {
       packet.bucket() < @routes.size and @routes[packet.bucket()] == worker
@@ -48,7 +59,7 @@ pub type Dispatcher {
   // A held packet waits with its own bucket.
   tested claim every bucket, crossing in @crossings {
     bucket < @routes.size
-      and @routes[bucket] == is_crossing
+      and @routes[bucket] == @batches.size
       and every packet in crossing.held { packet.bucket() == bucket }
   }
 
@@ -56,6 +67,7 @@ pub fn Dispatcher.new(scenario: Scenario) -> Dispatcher {
   Dispatcher {
     batch_size: scenario.batch,
     routes: List.filled_by(scenario.buckets, bucket => u8(first_owner(bucket, scenario.workers))),
+    trays: List.filled(scenario.workers + 1, Tray {}),
     batches: List.filled_by(scenario.workers, _ => List<Packet>()),
     loads: List<Load>.filled(scenario.buckets, 0),
   }
@@ -64,42 +76,39 @@ pub fn Dispatcher.new(scenario: Scenario) -> Dispatcher {
 pub fn Dispatcher.is_moving(self) -> Bool { not @crossings.is_empty() }
 
 pub fn Dispatcher.accept(edit self, packets: [Packet]) {
-  var done: Size = 0
-  loop {
-    done += fill_batches(packets[done..], @routes, edit @loads, edit @batches, @batch_size)
-    packet = packets.get(done) else return
-    done += 1
+  for part in packets.chunks(tray_size) {
+    sort_into_trays(part, @routes, edit @loads, edit @trays)
+    for worker in 0..@batches.size {
+      edit tray = @trays[worker]
+      count = replace(edit tray.count, 0)
+      add_to_batch(worker, tray.packets[..count], @batch_size, edit @batches[worker], edit @outbox)
+    }
 
-    bucket = packet.bucket()
-    @loads[bucket] += packet.size()
-    if @routes[bucket] == is_crossing {
-      edit crossing = @crossings.get(bucket) else panic("a bucket's move was forgotten")
+    edit tray = @trays[@batches.size]
+    count = replace(edit tray.count, 0)
+    for packet in tray.packets[..count] {
+      edit crossing = @crossings.get(packet.bucket()) else panic("a bucket's move was forgotten")
       crossing.held.push(packet)
-    } else {
-      @add_to_batch(@routes[bucket], packet)
     }
   }
 }
 
-// Does the common case of `accept`, and returns how many packets it took. It stops at one that has
-// to be held, or would complete a batch.
-simd fn fill_batches(
-  packets: [Packet],
-  routes: [u8],
-  edit loads: [Load],
-  edit batches: [List<Packet>],
-  batch_size: Positive,
-) -> Size {
-  require loads.size == routes.size
+simd fn sort_into_trays(packets: [Packet], routes: [u8], edit loads: [Load], edit trays: [Tray]) {
+  require packets.size <= tray_size, loads.size == routes.size
 
+  // In one loop, each packet would wait to learn whether the last one went in the same tray.
+  var found = [u8(0); tray_size]
   for i, packet in packets {
-    edit batch = batches.get(routes[packet.bucket()]) else return i
-    if batch.size >= batch_size - 1 { return i }
-    batch.push(packet)
     loads[packet.bucket()] += packet.size()
+    found[i] = routes[packet.bucket()]
   }
 
-  packets.size
+  for i, packet in packets {
+    edit tray = trays[found[i]]
+    at = tray.count
+    tray.packets[at] = packet
+    tray.count = at + 1
+  }
 }
 
 pub fn Dispatcher.begin_move(edit self, bucket: BucketId, to: WorkerId, now: MonotonicTime) {
@@ -107,13 +116,13 @@ pub fn Dispatcher.begin_move(edit self, bucket: BucketId, to: WorkerId, now: Mon
   tested claim @outbox.last()
     == Delivery { to: (old @routes)[bucket], message: :release(Marker { bucket, sent: now }) }
 
-  tested claim @routes[bucket] == is_crossing and @crossings.get(bucket) == Crossing { to }
+  tested claim @routes[bucket] == @batches.size and @crossings.get(bucket) == Crossing { to }
 
   from = @routes[bucket]
-  if from == is_crossing { panic("a bucket was moved while it was crossing") }
-  @send_batch(from)
+  if from == @batches.size { panic("a bucket was moved while it was crossing") }
+  send_batch(from, edit @batches[from], edit @outbox)
   @outbox.push_back(Delivery { to: from, message: :release(Marker { bucket, sent: now }) })
-  @routes[bucket] = is_crossing
+  @routes[bucket] = u8(@batches.size)
   @crossings[bucket] = Crossing { to }
 }
 
@@ -129,33 +138,42 @@ pub fn Dispatcher.finish_move(edit self, take handover: Handover) {
   @routes[bucket] = u8(to)
   @held_count += held.size
   @outbox.push_back(Delivery { to, message: :adopt(handover) })
-  for packet in held { @add_to_batch(to, packet) }
+  add_to_batch(to, held, @batch_size, edit @batches[to], edit @outbox)
 
   // The held packets are late already, so they don't wait for their batch to fill.
-  @send_batch(to)
+  send_batch(to, edit @batches[to], edit @outbox)
 }
 
 // Sends the unfinished batches, so that a quiet worker's packets don't wait for long, and returns
 // each bucket's load in the window.
 pub fn Dispatcher.end_window(edit self) -> List<Load> {
-  for worker in 0..@batches.size { @send_batch(worker) }
+  for worker in 0..@batches.size { send_batch(worker, edit @batches[worker], edit @outbox) }
   replace(edit @loads, List<Load>.filled(@routes.size, 0))
 }
 
 pub fn Dispatcher.next_delivery(edit self) -> Delivery? { @outbox.pop_front() }
 
-fn Dispatcher.add_to_batch(edit self, worker: WorkerId, packet: Packet) {
-  proved require packet.bucket() < @routes.size and @routes[packet.bucket()] == worker
-
-  @batches[worker].push(packet)
-  if @batches[worker].size == @batch_size { @send_batch(worker) }
+fn add_to_batch(
+  worker: WorkerId,
+  packets: [Packet],
+  batch_size: Positive,
+  edit batch: List<Packet>,
+  edit outbox: Deque<Delivery>,
+) {
+  var done: Size = 0
+  while done < packets.size {
+    count = min(packets.size - done, batch_size - batch.size)
+    batch.extend(packets[done..done + count])
+    done += count
+    if batch.size == batch_size { send_batch(worker, edit batch, edit outbox) }
+  }
 }
 
-fn Dispatcher.send_batch(edit self, worker: WorkerId) {
-  if @batches[worker].is_empty() { return }
-  batch = replace(edit @batches[worker], [])
+fn send_batch(worker: WorkerId, edit batch: List<Packet>, edit outbox: Deque<Delivery>) {
+  if batch.is_empty() { return }
+  packets = replace(edit batch, [])
 
   // The next batch is likely to be as long as this one.
-  @batches[worker].reserve(batch.size)
-  @outbox.push_back(Delivery { to: worker, message: :packets(batch) })
+  batch.reserve(packets.size)
+  outbox.push_back(Delivery { to: worker, message: :packets(packets) })
 }
