@@ -40,6 +40,9 @@ pub type Dispatcher {
   batches: List<List<Packet>>,
   outbox: Deque<Delivery> = Deque(),
 
+  // Lists that the workers have finished with. Only their memory is used.
+  pub spares: List<List<Packet>> = [],
+
   // The bytes that have arrived for each bucket in this window, whether or not they were held.
   loads: List<Load>,
 
@@ -81,7 +84,14 @@ pub fn Dispatcher.accept(edit self, packets: [Packet]) {
     for worker in 0..@batches.size {
       edit tray = @trays[worker]
       count = replace(edit tray.count, 0)
-      add_to_batch(worker, tray.packets[..count], @batch_size, edit @batches[worker], edit @outbox)
+      add_to_batch(
+        worker,
+        tray.packets[..count],
+        @batch_size,
+        edit @batches[worker],
+        edit @outbox,
+        edit @spares,
+      )
     }
 
     edit tray = @trays[@batches.size]
@@ -120,7 +130,7 @@ pub fn Dispatcher.begin_move(edit self, bucket: BucketId, to: WorkerId, now: Mon
 
   from = @routes[bucket]
   if from == @batches.size { panic("a bucket was moved while it was crossing") }
-  send_batch(from, edit @batches[from], edit @outbox)
+  send_batch(from, edit @batches[from], edit @outbox, edit @spares)
   @outbox.push_back(Delivery { to: from, message: :release(Marker { bucket, sent: now }) })
   @routes[bucket] = u8(@batches.size)
   @crossings[bucket] = Crossing { to }
@@ -138,16 +148,19 @@ pub fn Dispatcher.finish_move(edit self, take handover: Handover) {
   @routes[bucket] = u8(to)
   @held_count += held.size
   @outbox.push_back(Delivery { to, message: :adopt(handover) })
-  add_to_batch(to, held, @batch_size, edit @batches[to], edit @outbox)
+  add_to_batch(to, held, @batch_size, edit @batches[to], edit @outbox, edit @spares)
 
   // The held packets are late already, so they don't wait for their batch to fill.
-  send_batch(to, edit @batches[to], edit @outbox)
+  send_batch(to, edit @batches[to], edit @outbox, edit @spares)
 }
 
 // Sends the unfinished batches, so that a quiet worker's packets don't wait for long, and returns
 // each bucket's load in the window.
 pub fn Dispatcher.end_window(edit self) -> List<Load> {
-  for worker in 0..@batches.size { send_batch(worker, edit @batches[worker], edit @outbox) }
+  for worker in 0..@batches.size {
+    send_batch(worker, edit @batches[worker], edit @outbox, edit @spares)
+  }
+
   replace(edit @loads, List<Load>.filled(@routes.size, 0))
 }
 
@@ -159,19 +172,26 @@ fn add_to_batch(
   batch_size: Positive,
   edit batch: List<Packet>,
   edit outbox: Deque<Delivery>,
+  edit spares: List<List<Packet>>,
 ) {
   var done: Size = 0
   while done < packets.size {
     count = min(packets.size - done, batch_size - batch.size)
     batch.extend(packets[done..done + count])
     done += count
-    if batch.size == batch_size { send_batch(worker, edit batch, edit outbox) }
+    if batch.size == batch_size { send_batch(worker, edit batch, edit outbox, edit spares) }
   }
 }
 
-fn send_batch(worker: WorkerId, edit batch: List<Packet>, edit outbox: Deque<Delivery>) {
+fn send_batch(
+  worker: WorkerId,
+  edit batch: List<Packet>,
+  edit outbox: Deque<Delivery>,
+  edit spares: List<List<Packet>>,
+) {
   if batch.is_empty() { return }
-  packets = replace(edit batch, [])
+  packets = replace(edit batch, spares.pop() else [])
+  batch.clear()
 
   // The next batch is likely to be as long as this one.
   batch.reserve(packets.size)

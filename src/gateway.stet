@@ -28,6 +28,9 @@ pub fn polls_for(scenario: Scenario, core_count: Int) -> Size {
   if scenario.workers < core_count { 100 } else { 0 }
 }
 
+// A longer list isn't used again, since every spare could grow to its size.
+const max_spare_size = 1024
+
 pub data Outcome {
   policy: Policy,
   elapsed: Duration,
@@ -83,11 +86,15 @@ locked port Threads = cores.Crew<Worker>
 
 fn run_worker(take worker: Worker, polls: Size, on_leave: fn(WorkerId, [Packet])) {
   id = worker.id
-  var messages = Deque<Message>()
+  var messages = Deque<Message>(), spares = List<List<Packet>>()
   loop {
-    if messages.is_empty() { inbox.receive(id, edit messages, polls) }
+    if messages.is_empty() { inbox.receive(id, edit messages, edit spares, polls) }
     message = messages.pop_front() else break
-    handover = worker.handle(message, Clock.monotonic(), batch => on_leave(id, batch)) else continue
+    handover = worker.handle(message, Clock.monotonic(), batch => {
+      on_leave(id, batch)
+      if batch.size <= max_spare_size { spares.push(batch) }
+    }) else continue
+
     if not queue.try_put<Handover>(HandedBack.handle, handover) {
       panic("there's room for every bucket")
     }
@@ -180,6 +187,8 @@ fn Front.deliver(edit self) {
   }
 
   for worker in 0..@outgoing.size {
-    if not @outgoing[worker].is_empty() { inbox.send(worker, edit @outgoing[worker], @polls) }
+    if not @outgoing[worker].is_empty() {
+      inbox.send(worker, edit @outgoing[worker], edit @dispatcher.spares, @polls)
+    }
   }
 }

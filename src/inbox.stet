@@ -4,7 +4,7 @@
 // waking a thread as much as thousands. So several messages cross at a time, and a thread that has
 // to wait keeps looking for a while before it sleeps.
 import tasks { Notify }
-import ./packet { WorkerId }
+import ./packet { Packet, WorkerId }
 import ./scenario { Positive }
 import ./worker { Message }
 
@@ -17,6 +17,10 @@ pub type Inbox {
 
   // The messages that the worker took along with its current one. They use up room until it's back.
   taken_ahead: Int = 0,
+
+  // Lists that the worker has finished with, on their way back. Memory that's freed on one thread
+  // is slow to allocate on another.
+  spares: List<List<Packet>> = [],
   is_closed: Bool = false,
   room: Bell,
   arrival: Bell,
@@ -34,11 +38,13 @@ pub fn Inbox.new(capacity: Positive) -> Inbox {
   Inbox { capacity, room: Bell { notify: Notify.new() }, arrival: Bell { notify: Notify.new() } }
 }
 
-// Moves in as many messages as fit. If some don't, it returns what to wait on.
+// Moves in as many messages as fit, and moves out the spares. If some messages don't fit, it
+// returns what to wait on.
 pub fn Inbox.offer(
   edit self,
   _worker: Int,
   edit messages: Deque<Message>,
+  edit spares: List<List<Packet>>,
   will_sleep: Bool,
 ) -> Notify? {
   while @messages.size + @taken_ahead < @capacity and take messages.pop_front() is some(message) {
@@ -46,23 +52,26 @@ pub fn Inbox.offer(
     @arrival.ring()
   }
 
+  while take @spares.pop() is some(spare) { spares.push(spare) }
   if messages.is_empty() { return none }
   @room.has_sleeper = will_sleep
   @room.notify
 }
 
-// Moves out up to half of the capacity, so that the rest can be refilled meanwhile. If there's
-// nothing yet, it returns what to wait on.
+// Moves out up to half of the capacity, so that the rest can be refilled meanwhile, and moves in
+// the spares. If there's no message yet, it returns what to wait on.
 pub fn Inbox.collect(
   edit self,
   _worker: Int,
   edit messages: Deque<Message>,
+  edit spares: List<List<Packet>>,
   will_sleep: Bool,
 ) -> Notify? {
   while messages.size < @capacity.ceil_div(2) and take @messages.pop_front() is some(message) {
     messages.push_back(message)
   }
 
+  while take spares.pop() is some(spare) { @spares.push(spare) }
   @taken_ahead = max(messages.size - 1, 0)
   @room.ring()
   if not messages.is_empty() or @is_closed { return none }
@@ -76,13 +85,23 @@ pub fn Inbox.close(edit self, _worker: Int) {
 }
 
 // Empties `messages` into a worker's queue, and waits while that's full.
-pub fn send(worker: WorkerId, edit messages: Deque<Message>, polls: Size) {
-  keep_trying(polls, will_sleep => Inboxes.offer(worker, edit messages, will_sleep))
+pub fn send(
+  worker: WorkerId,
+  edit messages: Deque<Message>,
+  edit spares: List<List<Packet>>,
+  polls: Size,
+) {
+  keep_trying(polls, will_sleep => Inboxes.offer(worker, edit messages, edit spares, will_sleep))
 }
 
 // Waits for a worker's next messages. `messages` stays empty only if there will be no more.
-pub fn receive(worker: WorkerId, edit messages: Deque<Message>, polls: Size) {
-  keep_trying(polls, will_sleep => Inboxes.collect(worker, edit messages, will_sleep))
+pub fn receive(
+  worker: WorkerId,
+  edit messages: Deque<Message>,
+  edit spares: List<List<Packet>>,
+  polls: Size,
+) {
+  keep_trying(polls, will_sleep => Inboxes.collect(worker, edit messages, edit spares, will_sleep))
 }
 
 // Reading the clock this many times takes about a microsecond, and leaves the lock alone.

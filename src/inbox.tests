@@ -8,32 +8,42 @@ fn batches(count: Int) -> Deque<Message> {
 }
 
 test "messages use up room until the worker starts on them" {
+  var spares = List<List<Packet>>()
   var inbox = Inbox.new(6), unsent = batches(20), taken = Deque<Message>()
-  expect inbox.offer(0, edit unsent, false) is not none and unsent.size == 14
-  expect inbox.collect(0, edit taken, false) is none and taken == batches(3)
-  expect inbox.offer(0, edit unsent, false) is not none and unsent.size == 13
+  expect inbox.offer(0, edit unsent, edit spares, false) is not none and unsent.size == 14
+  expect inbox.collect(0, edit taken, edit spares, false) is none and taken == batches(3)
+  expect inbox.offer(0, edit unsent, edit spares, false) is not none and unsent.size == 13
+}
+
+test "the worker's spares reach the dispatcher" {
+  var inbox = Inbox.new(1), messages = Deque<Message>()
+  var spent = List.filled(2, List<Packet>()), spares = List<List<Packet>>()
+  _ = inbox.collect(0, edit messages, edit spent, false)
+  _ = inbox.offer(0, edit messages, edit spares, false)
+  expect spent.is_empty() and spares.size == 2
 }
 
 test "a closed queue still gives up what it has, and then has nobody wait" {
+  var spares = List<List<Packet>>()
   var inbox = Inbox.new(1), unsent = batches(1), taken = Deque<Message>(), later = Deque<Message>()
-  expect inbox.collect(0, edit taken, false) is not none
-  expect inbox.offer(0, edit unsent, false) is none
+  expect inbox.collect(0, edit taken, edit spares, false) is not none
+  expect inbox.offer(0, edit unsent, edit spares, false) is none
   inbox.close(0)
-  expect inbox.collect(0, edit taken, false) is none and taken == batches(1)
-  expect inbox.collect(0, edit later, false) is none and later.is_empty()
+  expect inbox.collect(0, edit taken, edit spares, false) is none and taken == batches(1)
+  expect inbox.collect(0, edit later, edit spares, false) is none and later.is_empty()
 }
 
 test "in any order of the threads, every message arrives in order and nobody sleeps forever" {
   (capacity, polls) = (each(1, 2, 5), each(0, 1))
   simulate(only: [], () => with Inboxes = List.filled_by(1, _ => Inbox.new(capacity)) {
     cores.each(2, core => if core == 0 {
-      var unsent = batches(7)
-      send(0, edit unsent, polls)
+      var unsent = batches(7), spares = List<List<Packet>>()
+      send(0, edit unsent, edit spares, polls)
       Inboxes.close(0)
     } else {
-      var taken = Deque<Message>(), received = Deque<Message>()
+      var taken = Deque<Message>(), received = Deque<Message>(), spares = List<List<Packet>>()
       loop {
-        if taken.is_empty() { receive(0, edit taken, polls) }
+        if taken.is_empty() { receive(0, edit taken, edit spares, polls) }
         received.push_back(taken.pop_front() else break)
       }
 

@@ -47,7 +47,7 @@ pub fn Worker.handle(
   edit self,
   take message: Message,
   now: MonotonicTime,
-  leave: fn([Packet]),
+  leave: fn(take List<Packet>),
 ) -> Handover? {
   // No byte is lost or counted twice: all that come in are on record here, or in the state that
   // goes out.
