@@ -104,8 +104,8 @@ pub fn receive(
   keep_trying(polls, will_sleep => Inboxes.collect(worker, edit messages, edit spares, will_sleep))
 }
 
-// Reading the clock this many times takes about a microsecond, and leaves the lock alone.
-const pause_length = 32
+// Reading the clock this many times takes a microsecond or two, and leaves the lock alone.
+const pause_length = 64
 
 fn keep_trying(polls: Size, attempt: fn(Bool) -> Notify?) {
   for _ in 0..polls {

@@ -4,8 +4,6 @@ import ./packet { BucketId, Flow, Packet, WorkerId, bucket_of, first_owner, slot
 import ./payload { Reader, max_run, mix }
 import ./scenario { Scenario }
 
-const prefetch_distance = 12
-
 // Follows a bucket's last packets through its old owner's queue. `sent` is when the move began.
 pub data Marker { bucket: BucketId, sent: MonotonicTime }
 
@@ -83,11 +81,7 @@ fn Worker.forward(edit self, batch: [Packet]) {
     == bytes_on_record(old @buckets) + batch.sum(packet => packet.size())
 
   if @passes == 0 {
-    for i, packet in batch {
-      if batch.get(i + prefetch_distance) is some(later) { prefetch(@buckets, later.flow()) }
-      @bytes += record(edit @buckets, packet, checksum => mix(checksum, u64(packet.sequence)))
-    }
-
+    @bytes += count(batch, edit @buckets)
     return
   }
 
@@ -98,6 +92,21 @@ fn Worker.forward(edit self, batch: [Packet]) {
       @bytes += record(edit @buckets, packet, _ => reader.checksums[i])
     }
   }
+}
+
+// Forwards a batch without reading its payloads, and returns its bytes.
+simd fn count(batch: [Packet], edit buckets: [Bucket?]) -> Int {
+  var bytes = 0
+  for run in batch.chunks(max_run) {
+    // The packets are still in the dispatcher's cache, and few states are in any.
+    for i in 0..run.size by 4 { run.prefetch(i) }
+    for packet in run { prefetch(buckets, packet.flow()) }
+    for packet in run {
+      bytes += record(edit buckets, packet, checksum => mix(checksum, u64(packet.sequence)))
+    }
+  }
+
+  bytes
 }
 
 inline fn prefetch(buckets: [Bucket?], flow: Flow) {
