@@ -29,11 +29,16 @@ test "a packet that's swapped, skipped or repeated is noticed" {
 
 type Few = Int where 0 <= it < 4
 
+// The sequence numbers and the bytes are near where a state runs out of room, or else near 0.
 test "in any order, it keeps the totals that plain counters do" (
-  packets: List<(Few, PacketSize, Few)>,
+  packets: List<(Few, PacketSize, Few, Bool)>,
+  is_nearly_full: Bool,
 ) {
-  var bucket = Bucket.new(4), model = [Usage {}; 4], next_sequences = [0; 4]
-  for (slot, size, sequence) in packets {
+  bytes = if is_nearly_full { too_large - 1500 } else { 0 }
+  var bucket = Bucket { states: List.filled(4, State { bytes }) }
+  var model = [Usage { bytes }; 4], next_sequences = [0; 4]
+  for (slot, size, offset, is_late) in packets {
+    sequence = if is_late { offset + too_large - 2 } else { offset }
     bucket.record(Packet.new(flow_of(0, slot), size, sequence), checksum => checksum *% 3 +% size)
     edit usage = model[slot]
     usage.packets += 1
@@ -44,4 +49,19 @@ test "in any order, it keeps the totals that plain counters do" (
   }
 
   for slot, usage in model { expect bucket.usage_of(slot) == usage }
+}
+
+test "totals stay exact as they outgrow 32 bits" {
+  start = too_large - 3
+  var bucket = Bucket { states: [State { next_sequence: start, bytes: too_large - 200 }] }
+  for i in 0..6 {
+    bucket.record(Packet.new(flow_of(0, 0), 100, i + start), same)
+    expect bucket.usage_of(0) == Usage { packets: i + 1 + start, bytes: 100 * i - 100 + too_large }
+  }
+
+  for sequence in [Int(too_large), 3] {
+    bucket.record(Packet.new(flow_of(0, 0), 100, sequence), same)
+  }
+
+  expect bucket.usage_of(0).out_of_order == 2
 }
