@@ -59,12 +59,14 @@ pub fn run(
       HandedBack = queue.Queue<Handover>.new(scenario.buckets),
       Finished = queue.Queue<Worker>.new(scenario.workers),
       Threads = cores.Crew<Worker>.new() {
-    front = cores.with_threads(
+    // The result is boxed, because with_threads makes room for one for each possible thread.
+    boxed = cores.with_threads(
       Threads,
-      () => run_front(scenario, policy, polls, on_move),
+      () => Box.of(run_front(scenario, policy, polls, on_move)),
       worker => run_worker(worker, polls, on_leave),
     )
 
+    front = boxed.value
     elapsed = Clock.monotonic() - front.started
     var workers = queue.drain<Worker>(Finished.handle)
     workers.sort_by(worker => worker.id)
