@@ -92,6 +92,7 @@ pub fn send(
   polls: Size,
 ) {
   keep_trying(polls, will_sleep => Inboxes.offer(worker, edit messages, edit spares, will_sleep))
+  if not messages.is_empty() { panic("nothing cancels the dispatcher") }
 }
 
 // Waits for a worker's next messages. `messages` stays empty only if there will be no more.
@@ -107,6 +108,7 @@ pub fn receive(
 // Reading the clock this many times takes a microsecond or two, and leaves the lock alone.
 const pause_length = 64
 
+// It gives up if the thread is canceled, as the workers are when another of them can't start.
 fn keep_trying(polls: Size, attempt: fn(Bool) -> Notify?) {
   for _ in 0..polls {
     if attempt(false) is none { return }
@@ -114,6 +116,6 @@ fn keep_trying(polls: Size, attempt: fn(Bool) -> Notify?) {
   }
 
   while attempt(true) is some(notify) {
-    if notify.wait() is not :woke { panic("nothing cancels a thread") }
+    if notify.wait() is not :woke { return }
   }
 }
