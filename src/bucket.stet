@@ -63,7 +63,7 @@ fn next_sequence(state: State, extra: Extra) -> Int {
 
 // `update` is given the connection's checksum, and returns what it is after this packet.
 pub inline fn Bucket.record(edit self, packet: Packet, update: fn(u64) -> u64) {
-  tested claim @bytes() == (old self).bytes() + packet.size()
+  claim @bytes() == (old self).bytes() + packet.size()
 
   edit state = @states[packet.slot()]
   state.checksum = update(state.checksum)

@@ -17,11 +17,21 @@ import ./worker { Handover, Marker, Message }
 // The most packets that are sorted together.
 const tray_size = 256
 
+type TrayCount = Int where 0 <= it <= tray_size
+
 // Packets are sorted into a tray for each route, which needs no test of whether a batch is full.
 // Each tray is then emptied in one copy.
 type Tray {
   packets: [Packet; tray_size] = [Packet.new(0, min_packet_size, 0); tray_size],
-  count: Size = 0,
+  count: TrayCount = 0,
+}
+
+fn Tray.contents(self) -> [Packet] { @packets[..@count] }
+
+spec fn all_go_by(packets: [Packet], routes: [u8], route: Int) -> Bool {
+  every packet in packets {
+    packet.bucket() < routes.size and routes[packet.bucket()] == route
+  }
 }
 
 type Crossing { to: WorkerId, held: List<Packet> = [] }
@@ -51,16 +61,12 @@ pub type Dispatcher {
 }
   // No packet is in an unfinished batch while its bucket is crossing, or in the batch of a worker
   // that isn't its owner.
-  tested claim @trays.size == @batches.size + 1
-  tested claim every tray in @trays { tray.count == 0 }
-  tested claim every worker, batch in @batches {
-    every packet in batch {
-      packet.bucket() < @routes.size and @routes[packet.bucket()] == worker
-    }
-  }
+  claim @trays.size == @batches.size + 1
+  claim every tray in @trays { tray.count == 0 }
+  claim every worker, batch in @batches { all_go_by(batch, @routes, worker) }
 
   // A held packet waits with its own bucket.
-  tested claim every bucket, crossing in @crossings {
+  claim every bucket, crossing in @crossings {
     bucket < @routes.size
       and @routes[bucket] == @batches.size
       and every packet in crossing.held { packet.bucket() == bucket }
@@ -79,41 +85,54 @@ pub fn Dispatcher.new(scenario: Scenario) -> Dispatcher {
 pub fn Dispatcher.is_moving(self) -> Bool { not @crossings.is_empty() }
 
 pub fn Dispatcher.accept(edit self, packets: [Packet]) {
-  for part in packets.chunks(tray_size) {
-    sort_into_trays(part, @routes, edit @loads, edit @trays)
-    for worker in 0..@batches.size {
-      edit tray = @trays[worker]
-      count = replace(edit tray.count, 0)
-      add_to_batch(
-        worker,
-        tray.packets[..count],
-        @batch_size,
-        edit @batches[worker],
-        edit @outbox,
-        edit @spares,
-      )
-    }
+  for part in packets.chunks(tray_size) { @accept_part(part) }
+}
 
-    edit tray = @trays[@batches.size]
-    count = replace(edit tray.count, 0)
-    for packet in tray.packets[..count] {
-      edit crossing = @crossings.get(packet.bucket()) else panic("a bucket's move was forgotten")
-      crossing.held.push(packet)
-    }
+fn Dispatcher.accept_part(edit self, packets: [Packet]) {
+  sort_into_trays(packets, @routes, edit @loads, edit @trays)
+  for worker in 0..@batches.size {
+    invariant every route, tray in @trays { all_go_by(tray.contents(), @routes, route) }
+    invariant every route in 0..worker { @trays[route].count == 0 }
+    invariant every route, batch in @batches { all_go_by(batch, @routes, route) }
+
+    add_to_batch(
+      worker,
+      @trays[worker].contents(),
+      @batch_size,
+      edit @batches[worker],
+      edit @outbox,
+      edit @spares,
+    )
+    @trays[worker].count = 0
   }
+
+  for packet in @trays[@batches.size].contents() {
+    edit crossing = @crossings.get(packet.bucket()) else panic("a bucket's move was forgotten")
+    crossing.held.push(packet)
+  }
+
+  @trays[@batches.size].count = 0
 }
 
 simd fn sort_into_trays(packets: [Packet], routes: [u8], edit loads: [Load], edit trays: [Tray]) {
   require packets.size <= tray_size, loads.size == routes.size
+  proved require every tray in trays { tray.count == 0 }
+  claim every route, tray in trays { all_go_by(tray.contents(), routes, route) }
 
   // In one loop, each packet would wait to learn whether the last one went in the same tray.
   var found = [u8(0); tray_size]
   for i, packet in packets {
+    invariant every j in 0..i {
+      packets[j].bucket() < routes.size and found[j] == routes[packets[j].bucket()]
+    }
+
     loads[packet.bucket()] += packet.size()
     found[i] = routes[packet.bucket()]
   }
 
   for i, packet in packets {
+    invariant every route, tray in trays { all_go_by(tray.contents(), routes, route) }
+
     edit tray = trays[found[i]]
     at = tray.count
     tray.packets[at] = packet
@@ -123,10 +142,10 @@ simd fn sort_into_trays(packets: [Packet], routes: [u8], edit loads: [Load], edi
 
 pub fn Dispatcher.begin_move(edit self, bucket: BucketId, to: WorkerId, now: MonotonicTime) {
   // The marker goes to the old owner, behind all else that has been sent.
-  tested claim @outbox.last()
+  claim @outbox.last()
     == Delivery { to: (old @routes)[bucket], message: :release(Marker { bucket, sent: now }) }
 
-  tested claim @routes[bucket] == @batches.size and @crossings.get(bucket) == Crossing { to }
+  claim @routes[bucket] == @batches.size and @crossings.get(bucket) == Crossing { to }
 
   from = @routes[bucket]
   if from == @batches.size { panic("a bucket was moved while it was crossing") }
@@ -138,7 +157,7 @@ pub fn Dispatcher.begin_move(edit self, bucket: BucketId, to: WorkerId, now: Mon
 
 pub fn Dispatcher.finish_move(edit self, take handover: Handover) {
   // The state goes to the new owner, ahead of the held packets.
-  tested claim (old @crossings).get((old handover).marker.bucket) is some(crossing)
+  claim (old @crossings).get((old handover).marker.bucket) is some(crossing)
     and @outbox.get(old @outbox.size) == Delivery { to: crossing.to, message: :adopt(old handover) }
 
   bucket = handover.marker.bucket
@@ -174,6 +193,8 @@ fn add_to_batch(
   edit outbox: Deque<Delivery>,
   edit spares: List<List<Packet>>,
 ) {
+  claim every packet in batch { (old batch).has(packet) or packets.has(packet) }
+
   var done: Size = 0
   while done < packets.size {
     count = min(packets.size - done, batch_size - batch.size)

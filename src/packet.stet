@@ -22,13 +22,19 @@ pub type Flow = u64 where it < 1 << flow_bits
 
 pub const flow_bits = 40
 
-pub fn flow_of(bucket: BucketId, slot: Slot) -> Flow { u64(slot * 0x1_0000 + bucket) }
+pub fn flow_of(bucket: BucketId, slot: Slot) -> Flow {
+  claim bucket_of(result) == bucket and slot_of(result) == slot
+
+  u64(slot * 0x1_0000 + bucket)
+}
 
 // The size is above the flow, in one word, so that a packet is copied in two moves. Each
 // connection's packets are numbered from 0, in the order that they arrive.
 pub type Packet { header: u64, pub readonly sequence: Int }
 
 pub fn Packet.new(flow: Flow, size: PacketSize, sequence: Int) -> Packet {
+  claim result.flow() == flow and result.size() == size and result.sequence == sequence
+
   Packet { header: (u64(size) << flow_bits) + flow, sequence }
 }
 

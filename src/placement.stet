@@ -22,8 +22,8 @@ pub type Placement {
   // How many more rounds a bucket stays put for, after the one in which it moved.
   cooldown: Size,
 }
-  tested claim @loads.size == @owners.size and @moved_in_round.size == @owners.size
-  tested claim every worker in 0..@worker_loads.size {
+  claim @loads.size == @owners.size and @moved_in_round.size == @owners.size
+  claim every worker in 0..@worker_loads.size {
     @worker_loads[worker] == load_of(@owners, @loads, worker)
   }
 
@@ -51,9 +51,9 @@ pub fn Placement.begin_round(edit self, take loads: List<Load>) {
   require loads.size == @owners.size
 
   // A measurement moves nothing, and forgets no cooling-off period.
-  tested claim @round == old @round + 1 and @cooldown == old @cooldown
-  tested claim @owners == old @owners and @moved_in_round == old @moved_in_round
-  tested claim @loads == old loads
+  claim @round == old @round + 1 and @cooldown == old @cooldown
+  claim @owners == old @owners and @moved_in_round == old @moved_in_round
+  claim @loads == old loads
 
   @worker_loads = add_up(@owners, loads, @worker_loads.size)
   @loads = loads
@@ -62,8 +62,8 @@ pub fn Placement.begin_round(edit self, take loads: List<Load>) {
 
 fn add_up(owners: [u8], loads: [Load], worker_count: Size) -> List<Int> {
   require loads.size == owners.size
-  tested claim result.size == worker_count
-  tested claim every worker in 0..worker_count { result[worker] == load_of(owners, loads, worker) }
+  claim result.size == worker_count
+  claim every worker in 0..worker_count { result[worker] == load_of(owners, loads, worker) }
 
   var totals = List.filled(worker_count, 0)
   for bucket, owner in owners { totals[owner] += loads[bucket] }
@@ -89,13 +89,13 @@ pub fn Placement.try_move(edit self, bucket: BucketId, to: WorkerId) -> Move? {
 
   // The bucket moves exactly when it isn't cooling off, and both workers would end up below where
   // its owner is now.
-  tested claim (result is not none)
+  claim (result is not none)
     == (not is_cooling_off
       and load_of(after, @loads, owner) < busier_load
       and load_of(after, @loads, to) < busier_load)
 
-  tested claim @round == old @round and @cooldown == old @cooldown and @loads == old @loads
-  tested claim if result is some(move) {
+  claim @round == old @round and @cooldown == old @cooldown and @loads == old @loads
+  claim if result is some(move) {
     @owners == after
       and @moved_in_round == last_moves[..bucket] + [some(@round)] + last_moves[bucket + 1..]
       and move == Move { round: @round, bucket, from: owner, to, load: @loads[bucket] }
@@ -104,7 +104,7 @@ pub fn Placement.try_move(edit self, bucket: BucketId, to: WorkerId) -> Move? {
   }
 
   // No worker is pushed up to the highest load that there was, or past it.
-  tested claim every worker in 0..@worker_loads.size {
+  claim every worker in 0..@worker_loads.size {
     @worker_loads[worker] <= (old @worker_loads)[worker]
       or (old @worker_loads).any(load => @worker_loads[worker] < load)
   }

@@ -49,7 +49,7 @@ pub fn Worker.handle(
 ) -> Handover? {
   // No byte is lost or counted twice: all that come in are on record here, or in the state that
   // goes out.
-  tested claim bytes_on_record(@buckets) + (if result is some(out) { out.state.bytes() } else { 0 })
+  claim bytes_on_record(@buckets) + (if result is some(out) { out.state.bytes() } else { 0 })
     == bytes_on_record(old @buckets) + bytes_in(old message)
 
   match take message {
@@ -77,33 +77,48 @@ spec fn bytes_in(message: Message) -> Int {
 }
 
 fn Worker.forward(edit self, batch: [Packet]) {
-  tested claim bytes_on_record(@buckets)
+  claim bytes_on_record(@buckets)
     == bytes_on_record(old @buckets) + batch.sum(packet => packet.size())
 
-  if @passes == 0 {
-    @bytes += count(batch, edit @buckets)
-    return
-  }
+  var done: Size = 0
+  while done < batch.size {
+    invariant bytes_on_record(@buckets)
+      == bytes_on_record(old @buckets) + batch[..done].sum(packet => packet.size())
 
-  edit reader = @reader.value
-  for run in batch.chunks(max_run) {
-    reader.read(run, @passes, flow => prefetch(@buckets, flow), flow => checksum_of(@buckets, flow))
-    for i, packet in run {
-      @bytes += record(edit @buckets, packet, _ => reader.checksums[i])
+    run = batch[done..min(done + max_run, batch.size)]
+    @bytes += if @passes == 0 {
+      count(run, edit @buckets)
+    } else {
+      read_and_count(run, @passes, edit @reader.value, edit @buckets)
     }
+
+    done += run.size
   }
 }
 
-// Forwards a batch without reading its payloads, and returns its bytes.
-simd fn count(batch: [Packet], edit buckets: [Bucket?]) -> Int {
+// Records packets without reading their payloads, and returns their bytes.
+simd fn count(run: [Packet], edit buckets: [Bucket?]) -> Int {
+  claim bytes_on_record(buckets) == bytes_on_record(old buckets) + run.sum(packet => packet.size())
+
+  // The packets are still in the dispatcher's cache, and few states are in any.
+  for i in 0..run.size by 4 { run.prefetch(i) }
+  for packet in run { prefetch(buckets, packet.flow()) }
+
   var bytes = 0
-  for run in batch.chunks(max_run) {
-    // The packets are still in the dispatcher's cache, and few states are in any.
-    for i in 0..run.size by 4 { run.prefetch(i) }
-    for packet in run { prefetch(buckets, packet.flow()) }
-    for packet in run {
-      bytes += record(edit buckets, packet, checksum => mix(checksum, u64(packet.sequence)))
-    }
+  for packet in run {
+    bytes += record(edit buckets, packet, checksum => mix(checksum, u64(packet.sequence)))
+  }
+
+  bytes
+}
+
+fn read_and_count(run: [Packet], passes: u8, edit reader: Reader, edit buckets: [Bucket?]) -> Int {
+  claim bytes_on_record(buckets) == bytes_on_record(old buckets) + run.sum(packet => packet.size())
+
+  reader.read(run, passes, flow => prefetch(buckets, flow), flow => checksum_of(buckets, flow))
+  var bytes = 0
+  for i, packet in run {
+    bytes += record(edit buckets, packet, _ => reader.checksums[i])
   }
 
   bytes
