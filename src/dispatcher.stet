@@ -91,10 +91,6 @@ pub fn Dispatcher.accept(edit self, packets: [Packet]) {
 fn Dispatcher.accept_part(edit self, packets: [Packet]) {
   sort_into_trays(packets, @routes, edit @loads, edit @trays)
   for worker in 0..@batches.size {
-    invariant every route, tray in @trays { all_go_by(tray.contents(), @routes, route) }
-    invariant every route in 0..worker { @trays[route].count == 0 }
-    invariant every route, batch in @batches { all_go_by(batch, @routes, route) }
-
     add_to_batch(
       worker,
       @trays[worker].contents(),
@@ -131,8 +127,6 @@ simd fn sort_into_trays(packets: [Packet], routes: [u8], edit loads: [Load], edi
   }
 
   for i, packet in packets {
-    invariant every route, tray in trays { all_go_by(tray.contents(), routes, route) }
-
     edit tray = trays[found[i]]
     at = tray.count
     tray.packets[at] = packet

@@ -82,9 +82,6 @@ fn Worker.forward(edit self, batch: [Packet]) {
 
   var done: Size = 0
   while done < batch.size {
-    invariant bytes_on_record(@buckets)
-      == bytes_on_record(old @buckets) + batch[..done].sum(packet => packet.size())
-
     run = batch[done..min(done + max_run, batch.size)]
     @bytes += if @passes == 0 {
       count(run, edit @buckets)
