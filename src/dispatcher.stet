@@ -59,10 +59,12 @@ pub type Dispatcher {
   // How many packets were held, over all the moves that have finished.
   pub readonly held_count: Int = 0,
 }
-  // No packet is in an unfinished batch while its bucket is crossing, or in the batch of a worker
-  // that isn't its owner.
+  // No packet is left in a tray, where a marker could overtake it.
   claim @trays.size == @batches.size + 1
   claim every tray in @trays { tray.count == 0 }
+
+  // No packet is in an unfinished batch while its bucket is crossing, or in the batch of a worker
+  // that isn't its owner.
   claim every worker, batch in @batches { all_go_by(batch, @routes, worker) }
 
   // A held packet waits with its own bucket.

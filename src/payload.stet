@@ -15,7 +15,7 @@ const max_lanes = 4
 
 type LaneNumber = Int where 0 <= it < max_lanes
 
-// The most packets that are read together.
+// A batch is read in *runs* of at most this many packets.
 pub const max_run = 256
 
 // A position in a run, of a packet or a chain. `max_run` stands for no packet.
@@ -71,6 +71,7 @@ pub fn Reader.read(
   @read_chains(run, passes, min(min(count, max_lanes), needed_lanes))
 }
 
+// The position is stored with `max_run` added, so that a free entry has no packet.
 fn first_in(entry: u64) -> Link { u16(((entry >> flow_bits) & 0xfff) ^ max_run) }
 
 // Links each packet to its connection's next, and returns the number of chains.
@@ -83,6 +84,8 @@ fn Reader.link(edit self, run: [Packet], prefetch: fn(Flow)) -> Int {
     prefetch(flow)
     var at = (flow *% 0x9e37_79b9_7f4a_7c15) >> 53
     var entry = @table[at]
+
+    // One branch tests that the entry is neither free nor this flow's, since either is likely.
     while min(entry, (entry ^ flow) % (1 << flow_bits)) != 0 {
       at = (at + 1) % table_size
       entry = @table[at]
@@ -110,6 +113,7 @@ type Lanes {
   passes_left: [u8; max_lanes] = [0; max_lanes],
 }
 
+// Each width gets its own copy of the loop, so that its checksums can stay in registers.
 fn Reader.read_chains(edit self, run: [Packet], passes: u8, width: Int) {
   var lanes = Lanes {}, now: u32 = 0, begun: Link = u16(width)
   for k in 0..width { lanes.begin(k, 0, run, @firsts[k], @seeds[k], passes) }
