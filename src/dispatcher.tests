@@ -1,6 +1,7 @@
 import random
 import ./bucket { Bucket }
 import ./packet { flow_of }
+import ./plain
 import ./worker { Worker }
 
 const ann = flow_of(0, 0)
@@ -122,13 +123,14 @@ test "however the threads take turns, packets leave once and in order, and total
   seed: Int,
 ) {
   var rng = random.new(seed)
-  var stepper = Stepper.new(Scenario {
+  scenario = Scenario {
     workers: rng.between(1, 3),
     buckets: rng.between(1, 4),
     batch: rng.between(1, 5),
-    work: 0,
-  })
+    work: u8(rng.below(2)),
+  }
 
+  var stepper = Stepper.new(scenario)
   for _ in 0..300 { stepper.take_random_step(edit rng) }
   stepper.drain()
 
@@ -141,5 +143,12 @@ test "however the threads take turns, packets leave once and in order, and total
     expect stepper.left.filter(packet => packet.flow() == flow) == own
     expect states.map(state => state.usage_of(own[0].slot()).bytes).filter(bytes => bytes > 0)
       == [own.sum(packet => packet.size())]
+
+    var checksum: u64 = 0
+    for packet in own {
+      checksum = plain.checksum(checksum, packet.sequence, packet.size(), scenario.work)
+    }
+
+    expect states.map(state => state.checksum(own[0].slot())).filter(sum => sum != 0) == [checksum]
   }
 }

@@ -55,30 +55,47 @@ pub fn run(
   on_move: concurrent fn(Move),
   on_leave: concurrent fn(WorkerId, [Packet]),
 ) -> Outcome {
+  run_threads(scenario, policy, polls, on_move, on_leave).outcome(policy)
+}
+
+// What the threads leave behind. The workers are in the order of their numbers.
+type Ending { front: Box<Front>, workers: List<Worker>, elapsed: Duration }
+
+fn run_threads(
+  scenario: Scenario,
+  policy: Policy,
+  polls: Size,
+  on_move: concurrent fn(Move),
+  on_leave: concurrent fn(WorkerId, [Packet]),
+) -> Ending {
   with Inboxes = List.filled_by(scenario.workers, _ => Inbox.new(scenario.queue)),
       HandedBack = queue.Queue<Handover>.new(scenario.buckets),
       Finished = queue.Queue<Worker>.new(scenario.workers),
       Threads = cores.Crew<Worker>.new() {
     // The result is boxed, because with_threads makes room for one for each possible thread.
-    boxed = cores.with_threads(
+    front = cores.with_threads(
       Threads,
       () => Box.of(run_front(scenario, policy, polls, on_move)),
       worker => run_worker(worker, polls, on_leave),
     )
 
-    front = boxed.value
-    elapsed = Clock.monotonic() - front.started
+    elapsed = Clock.monotonic() - front.value.started
     var workers = queue.drain<Worker>(Finished.handle)
     workers.sort_by(worker => worker.id)
-    Outcome {
-      policy,
-      elapsed,
-      imbalance: front.imbalance,
-      held_count: front.dispatcher.held_count,
-      handover_delays: workers.flat_map(worker => worker.handover_delays),
-      worker_bytes: workers.map(worker => worker.bytes),
-      audit: audit(visit => front.traffic.each_record(visit), workers),
-    }
+    Ending { front, workers, elapsed }
+  }
+}
+
+fn Ending.outcome(self, policy: Policy) -> Outcome {
+  front = @front.value
+  Outcome {
+    policy,
+    elapsed: @elapsed,
+    imbalance: front.imbalance,
+    held_count: front.dispatcher.held_count,
+    handover_delays: @workers.flat_map(worker => worker.handover_delays),
+    worker_bytes: @workers.map(worker => worker.bytes),
+    audit: audit(visit => front.traffic.each_record(visit), @workers),
   }
 }
 

@@ -1,3 +1,5 @@
+import ./bucket { Usage }
+import ./packet { Connection }
 import ./plain
 import ./scenario { Pattern }
 import ./traffic { connections_by_bucket }
@@ -15,8 +17,8 @@ fn Sightings.packets(self) -> List<Packet> { @left }
 // Runs the threads, and compares them with a plain version that has no queues, batches or markers.
 // Returns the number of moves.
 fn expect_same_as_plain(scenario: Scenario, policy: Policy, polls: Size = 0) -> Int {
-  (outcome, moves, left) = with Witness = Sightings {} {
-    ran = run(
+  (ending, moves, left) = with Witness = Sightings {} {
+    ran = run_threads(
       scenario,
       policy,
       polls,
@@ -45,10 +47,28 @@ fn expect_same_as_plain(scenario: Scenario, policy: Policy, polls: Size = 0) -> 
   expect departed.group_by(packet => packet.connection)
     == arrived.group_by(packet => packet.connection)
 
+  expect usages(ending.workers, connections) == plain.usages(arrived, scenario.work)
+
+  outcome = ending.outcome(policy)
   expect moves == plain_moves and outcome.handover_delays.size == moves.size
   expect outcome.worker_bytes == worker_bytes
   expect outcome.audit == Audit { packets: arrived.size, bytes: worker_bytes.sum() }
   moves.size
+}
+
+// What the workers have on record for each connection, other than those that are untouched.
+fn usages(workers: [Worker], connections: [List<Connection>]) -> Map<Connection, Usage> {
+  var found = Map<Connection, Usage>()
+  for number, in_bucket in connections {
+    holders = workers.filter_map(worker => worker.buckets[number])
+    expect holders.size == 1
+    for slot, connection in in_bucket {
+      usage = holders[0].usage_of(slot)
+      if usage != Usage {} { found[connection] = usage }
+    }
+  }
+
+  found
 }
 
 const small = Scenario {
@@ -67,6 +87,7 @@ test "in any order of the threads, even with the smallest queues, a run matches 
 }
 
 type Few = Int where 1 <= it <= 4
+type Passes = u8 where it <= 2
 type Many = Int where 1 <= it <= 300
 
 test "with any settings, a run matches the plain one" (
@@ -81,6 +102,7 @@ test "with any settings, a run matches the plain one" (
   workers: Few,
   queue_size: Few,
   rest: Few,
+  work: Passes,
 ) {
   scenario = Scenario {
     traffic,
@@ -93,7 +115,7 @@ test "with any settings, a run matches the plain one" (
     workers,
     queue: queue_size,
     cooldown: rest - 1,
-    work: 0,
+    work,
   }
 
   _ = expect_same_as_plain(scenario, policy)
@@ -102,4 +124,15 @@ test "with any settings, a run matches the plain one" (
 test "states that come back in the middle of a window release their packets in order" {
   scenario = Scenario { ..small, packets: 900, window: 300, batch: 16, queue: 2 }
   simulate(only: [], () => { expect expect_same_as_plain(scenario, :heaviest) >= 2 })
+}
+
+// There are so few connections that each has packets before its bucket moves, and after.
+test "the payload work is done, and a checksum carries on after its bucket moves" {
+  scenario = Scenario { ..small, traffic: :even, connections: 8, batch: 4, work: each(1, 3) }
+  simulate(only: [], () => { expect expect_same_as_plain(scenario, :best_fit) >= 4 })
+}
+
+test "batches that take a worker several runs to read give the plain checksums too" {
+  scenario = Scenario { ..small, packets: 3000, window: 1000, workers: 2, batch: 600, work: 1 }
+  expect expect_same_as_plain(scenario, :heaviest) >= 2
 }

@@ -2,6 +2,7 @@
 // the hash, so keep them slow and obvious.
 import random
 import ./balancer { Policy }
+import ./bucket { Usage }
 import ./packet { Connection, Packet }
 import ./placement { Move }
 import ./scenario { Scenario }
@@ -78,6 +79,19 @@ pub fn checksum(previous: u64, sequence: Int, size: Int, passes: Int) -> u64 {
   }
 
   sum
+}
+
+// What should be on record for each connection once these packets have left.
+pub fn usages(arrived: [Arrival], passes: Int) -> Map<Connection, Usage> {
+  var found = Map<Connection, Usage>()
+  for packet in arrived {
+    edit usage = found.get_or_insert(packet.connection, Usage {})
+    usage.packets += 1
+    usage.bytes += packet.size
+    usage.checksum = checksum(usage.checksum, packet.sequence, packet.size, passes)
+  }
+
+  found
 }
 
 pub type Balancer {
