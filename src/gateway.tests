@@ -1,3 +1,4 @@
+import tasks
 import ./bucket { Usage }
 import ./packet { Connection }
 import ./plain
@@ -14,16 +15,30 @@ fn Sightings.see_packets(edit self, batch: [Packet]) { @left.extend(batch) }
 fn Sightings.moves(self) -> List<Move> { @moved }
 fn Sightings.packets(self) -> List<Packet> { @left }
 
+// The dispatcher takes in at least this much of a window before it looks for a state.
+const shortest_burst = 64
+
+// A packet may only be held if its bucket moved just before its window. `holdable` counts those.
+data Counts { moves: Int, held: Int, holdable: Int }
+
 // Runs the threads, and compares them with a plain version that has no queues, batches or markers.
-// Returns the number of moves.
-fn expect_same_as_plain(scenario: Scenario, policy: Policy, polls: Size = 0) -> Int {
+// A worker sleeps for `stall` after each batch.
+fn expect_same_as_plain(
+  scenario: Scenario,
+  policy: Policy,
+  polls: Size = 0,
+  stall: Duration = 0s,
+) -> Counts {
   (ending, moves, left) = with Witness = Sightings {} {
     ran = run_threads(
       scenario,
       policy,
       polls,
       move => Witness.see_move(move),
-      (_, batch) => Witness.see_packets(batch),
+      (_, batch) => {
+        Witness.see_packets(batch)
+        if stall > 0s { _ = tasks.sleep(stall) }
+      },
     )
 
     (ran, Witness.moves(), Witness.packets())
@@ -31,14 +46,20 @@ fn expect_same_as_plain(scenario: Scenario, policy: Policy, polls: Size = 0) -> 
 
   var model = plain.Balancer.new(scenario), loads = List<Int>()
   var plain_moves = List<Move>(), worker_bytes = List.filled(scenario.workers, 0)
+  var holdable = 0, surely_held = 0
   arrived = plain.arrivals(scenario)
   for window in arrived.chunks(scenario.window) {
-    if not loads.is_empty() { plain_moves.append(model.rebalance(policy, loads)) }
+    round = if loads.is_empty() { List<Move>() } else { model.rebalance(policy, loads) }
+    plain_moves.extend(round)
     loads = List.filled(scenario.buckets, 0)
-    for packet in window {
+    for i, packet in window {
       bucket = packet.connection.bucket(scenario.buckets)
       loads[bucket] += packet.size
       worker_bytes[model.owners[bucket]] += packet.size
+      if round.any(move => move.bucket == bucket) {
+        holdable += 1
+        surely_held += Int(i < shortest_burst)
+      }
     }
   }
 
@@ -53,7 +74,8 @@ fn expect_same_as_plain(scenario: Scenario, policy: Policy, polls: Size = 0) -> 
   expect moves == plain_moves and outcome.handover_delays.size == moves.size
   expect outcome.worker_bytes == worker_bytes
   expect outcome.audit == Audit { packets: arrived.size, bytes: worker_bytes.sum() }
-  moves.size
+  expect surely_held <= outcome.held_count <= holdable
+  Counts { moves: moves.size, held: outcome.held_count, holdable }
 }
 
 // What the workers have on record for each connection, other than those that are untouched.
@@ -83,7 +105,9 @@ const small = Scenario {
 test "in any order of the threads, even with the smallest queues, a run matches the plain one" {
   scenario = Scenario { ..small, batch: each(1, 4), queue: each(1, 8) }
   polls = each(0, 1)
-  simulate(only: [], () => { expect expect_same_as_plain(scenario, :heaviest, polls) >= 4 })
+  simulate(only: [], () => {
+    expect expect_same_as_plain(scenario, :heaviest, polls).moves >= 4
+  })
 }
 
 type Few = Int where 1 <= it <= 4
@@ -123,16 +147,34 @@ test "with any settings, a run matches the plain one" (
 
 test "states that come back in the middle of a window release their packets in order" {
   scenario = Scenario { ..small, packets: 900, window: 300, batch: 16, queue: 2 }
-  simulate(only: [], () => { expect expect_same_as_plain(scenario, :heaviest) >= 2 })
+  simulate(only: [], () => {
+    counts = expect_same_as_plain(scenario, :heaviest)
+    expect counts.moves >= 2 and 0 < counts.held < counts.holdable
+  })
+}
+
+// The queues are too long to slow the dispatcher, so only waiting for the states holds it back.
+test "however far behind the workers are, a move holds no more than one window's packets" {
+  scenario = Scenario { ..small, packets: 1200, window: 300, batch: 1, queue: 2000, moves: 1 }
+  counts = expect_same_as_plain(scenario, each(Policy.heaviest, :best_fit), stall: 1s)
+  expect counts.moves == 3 and counts.held > 0
+}
+
+test "a state that's late for a whole window has all of its bucket's packets held" {
+  scenario = Scenario { ..small, packets: 600, window: 300, batch: 4, queue: 50 }
+  simulate(only: [], () => {
+    counts = expect_same_as_plain(scenario, :heaviest, stall: 1s)
+    expect counts.held == counts.holdable > 0
+  })
 }
 
 // There are so few connections that each has packets before its bucket moves, and after.
 test "the payload work is done, and a checksum carries on after its bucket moves" {
   scenario = Scenario { ..small, traffic: :even, connections: 8, batch: 4, work: each(1, 3) }
-  simulate(only: [], () => { expect expect_same_as_plain(scenario, :best_fit) >= 4 })
+  simulate(only: [], () => { expect expect_same_as_plain(scenario, :best_fit).moves >= 4 })
 }
 
 test "batches that take a worker several runs to read give the plain checksums too" {
   scenario = Scenario { ..small, packets: 3000, window: 1000, workers: 2, batch: 600, work: 1 }
-  expect expect_same_as_plain(scenario, :heaviest) >= 2
+  expect expect_same_as_plain(scenario, :heaviest).moves >= 2
 }

@@ -66,6 +66,18 @@ def check_moves(arrivals, moves, departures, options):
     assert not moves_by_round
 
 
+def check_held(arrivals, moves, held, window):
+    """A move can only hold packets of the next window, and always holds those among its first 64."""
+    def arriving(count):
+        return sum(
+            packet["bucket"] == move["bucket"]
+            for move in moves
+            for packet in arrivals[move["round"] * window:][:count]
+        )
+
+    assert arriving(min(window, 64)) <= held <= arriving(window), held
+
+
 def check(**options):
     moves, departures, report = run(options)
 
@@ -81,9 +93,11 @@ def check(**options):
     for policy in ["fixed", "heaviest", "best-fit", "patient"]:
         assert sizes_by_connection(departures[policy]) == expected
         assert re.search(rf"{policy} +{PACKETS:,} packets and {total:,} bytes, in order and exact", report)
-        assert re.search(rf"{policy} +\d+\.\d\d +{len(moves[policy]):,} ", report)
+        row = re.search(rf"{policy} +\d+\.\d\d +{len(moves[policy]):,} +([\d,]+) ", report)
+        assert row, report
         if arrivals:
             check_moves(arrivals, moves[policy], departures[policy], options)
+            check_held(arrivals, moves[policy], int(row[1].replace(",", "")), options["window"])
     return moves
 
 
