@@ -38,7 +38,39 @@ pub spec fn Bucket.bytes(self) -> Int {
     + (if @extras is some(extras) { extras.value.values().sum(extra => extra.bytes) } else { 0 })
 }
 
-pub fn Bucket.new(size: Size) -> Bucket { Bucket { states: List.filled(size, State {}) } }
+// What's on record for one connection, in counters that have no limit.
+pub spec data Totals { packets: Int, bytes: Int, next_sequence: Int, out_of_order: Int }
+
+pub spec fn no_totals() -> Totals {
+  Totals { packets: 0, bytes: 0, next_sequence: 0, out_of_order: 0 }
+}
+
+pub spec fn Totals.after(self, packet: Packet) -> Totals {
+  Totals {
+    packets: @packets + 1,
+    bytes: @bytes + packet.size(),
+    next_sequence: packet.sequence + 1,
+    out_of_order: @out_of_order + (if packet.sequence == @next_sequence { 0 } else { 1 }),
+  }
+}
+
+pub spec fn Bucket.totals(self, slot: Slot) -> Totals {
+  state = @states.get(slot) else return no_totals()
+  extra = @extras?.value.get(slot) else Extra {}
+  next = if state.next_sequence == too_large { extra.next_sequence } else { state.next_sequence }
+  Totals {
+    packets: next - extra.skipped,
+    bytes: extra.bytes + state.bytes,
+    next_sequence: next,
+    out_of_order: extra.out_of_order,
+  }
+}
+
+pub fn Bucket.new(size: Size) -> Bucket {
+  claim result.size() == size and every slot: Slot { result.totals(slot) == no_totals() }
+
+  Bucket { states: List.filled(size, State {}) }
+}
 
 pub fn Bucket.size(self) -> Size { @states.size }
 
@@ -47,6 +79,10 @@ pub fn Bucket.prefetch(self, slot: Slot) { @states.prefetch(slot) }
 pub fn Bucket.checksum(self, slot: Slot) -> u64 { @states[slot].checksum }
 
 pub fn Bucket.usage_of(self, slot: Slot) -> Usage {
+  spec totals = @totals(slot)
+  claim result.packets == totals.packets and result.bytes == totals.bytes
+  claim result.out_of_order == totals.out_of_order
+
   state = @states[slot]
   extra = @extras?.value.get(slot) else Extra {}
   Usage {
@@ -64,6 +100,17 @@ fn next_sequence(state: State, extra: Extra) -> Int {
 // `update` is given the connection's checksum, and returns what it is after this packet.
 pub inline fn Bucket.record(edit self, packet: Packet, update: fn(u64) -> u64) {
   claim @bytes() == (old self).bytes() + packet.size()
+
+  // The packet is counted for its own connection, and no other's totals or checksum change.
+  claim @totals(packet.slot()) == (old self).totals(packet.slot()).after(packet)
+  claim every slot: Slot {
+    slot == packet.slot() or @totals(slot) == (old self).totals(slot)
+  }
+
+  claim @size() == (old self).size()
+  claim every slot, state in @states {
+    slot == packet.slot() or state.checksum == (old @states)[slot].checksum
+  }
 
   edit state = @states[packet.slot()]
   state.checksum = update(state.checksum)
