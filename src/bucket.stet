@@ -54,6 +54,19 @@ pub spec fn Totals.after(self, packet: Packet) -> Totals {
   }
 }
 
+pub spec fn Totals.after_all(self, packets: [Packet]) -> Totals {
+  claim result.packets == @packets + packets.size
+  claim result.bytes == @bytes + packets.sum(packet => packet.size())
+
+  last = packets.last() else return self
+  @after_all(packets[..packets.size - 1]).after(last)
+}
+
+pub proof fn totals_add_up(totals: Totals, first: [Packet], second: [Packet]) {
+  about totals.after_all(first).after_all(second)
+  claim totals.after_all(first).after_all(second) == totals.after_all(first + second)
+}
+
 pub spec fn Bucket.totals(self, slot: Slot) -> Totals {
   state = @states.get(slot) else return no_totals()
   extra = @extras?.value.get(slot) else Extra {}
