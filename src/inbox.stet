@@ -25,6 +25,15 @@ pub type Inbox {
   room: Bell,
   arrival: Bell,
 }
+  // It's never past its capacity.
+  claim @taken_ahead >= 0 and @messages.size + @taken_ahead <= @capacity
+
+  // A thread is only left asleep while it has nothing to do, so the two never wait for each other.
+  claim if @room.has_sleeper { @messages.size + @taken_ahead == @capacity }
+  claim if @arrival.has_sleeper {
+    @messages.is_empty() and @taken_ahead == 0 and not @is_closed
+  }
+  claim not (@room.has_sleeper and @arrival.has_sleeper)
 
 // Wakes a thread, but only if it has said that it's going to sleep.
 type Bell { notify: Notify, has_sleeper: Bool = false }
@@ -35,6 +44,8 @@ fn Bell.ring(edit self) {
 }
 
 pub fn Inbox.new(capacity: Positive) -> Inbox {
+  claim result.capacity == capacity and result.messages.is_empty() and not result.is_closed
+
   Inbox { capacity, room: Bell { notify: Notify.new() }, arrival: Bell { notify: Notify.new() } }
 }
 
@@ -47,6 +58,18 @@ pub fn Inbox.offer(
   edit spares: List<List<Packet>>,
   will_sleep: Bool,
 ) -> Notify? {
+  // Messages join the back of the queue in order, and those that don't fit are left in order.
+  claim identical(
+    @messages.items() + messages.items(),
+    old @messages.items() + old messages.items(),
+  )
+  claim @messages.size == min(old @messages.size + old messages.size, @capacity - @taken_ahead)
+  claim @capacity == old @capacity
+    and @taken_ahead == old @taken_ahead
+    and @is_closed == old @is_closed
+  claim (result is none) == messages.is_empty()
+  claim if result is not none and will_sleep { @room.has_sleeper }
+
   while @messages.size + @taken_ahead < @capacity and take messages.pop_front() is some(message) {
     @messages.push_back(message)
     @arrival.ring()
@@ -67,6 +90,19 @@ pub fn Inbox.collect(
   edit spares: List<List<Packet>>,
   will_sleep: Bool,
 ) -> Notify? {
+  require messages.is_empty()
+
+  // Messages leave the front of the queue in order, and all but the first still use up room.
+  claim identical(messages.items() + @messages.items(), old @messages.items())
+  claim messages.size == min(old @messages.size, (@capacity + 1) / 2)
+  claim @capacity == old @capacity
+    and @taken_ahead == max(messages.size - 1, 0)
+    and @is_closed == old @is_closed
+
+  // The worker is only told to stop once it has had every message.
+  claim (result is none) == (not (old @messages).is_empty() or @is_closed)
+  claim if result is not none and will_sleep { @arrival.has_sleeper }
+
   while messages.size < @capacity.ceil_div(2) and take @messages.pop_front() is some(message) {
     messages.push_back(message)
   }
@@ -80,6 +116,8 @@ pub fn Inbox.collect(
 }
 
 pub fn Inbox.close(edit self, _worker: Int) {
+  claim @is_closed and identical(@messages, old @messages)
+
   @is_closed = true
   @arrival.ring()
 }
