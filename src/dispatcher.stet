@@ -9,6 +9,7 @@
 //
 // This module never waits. It only lists what to send, and whoever runs it has to deliver each
 // worker's messages in that order.
+import ./history { Routing, all_go_by }
 import ./packet { BucketId, Packet, WorkerId, first_owner, min_packet_size }
 import ./placement { Load }
 import ./scenario { Positive, Scenario }
@@ -27,12 +28,6 @@ type Tray {
 }
 
 fn Tray.contents(self) -> [Packet] { @packets[..@count] }
-
-spec fn all_go_by(packets: [Packet], routes: [u8], route: Int) -> Bool {
-  every packet in packets {
-    packet.bucket() < routes.size and routes[packet.bucket()] == route
-  }
-}
 
 type Crossing { to: WorkerId, held: List<Packet> = [] }
 
@@ -58,7 +53,16 @@ pub type Dispatcher {
 
   // How many packets were held, over all the moves that have finished.
   pub readonly held_count: Int = 0,
+
+  // All that `next_delivery` has returned.
+  pub readonly delivered: ProofOnly<List<Delivery>> = proof_only([]),
 }
+  claim every method except [next_delivery] { identical(@delivered, old @delivered) }
+
+  // A packet or a marker is only sent to a worker that has been sent its bucket's state, or began
+  // with it, and has had no marker for it since.
+  claim Routing.of(@delivered, @routes, @batches).agrees_with(@outbox)
+
   // No packet is left in a tray, where a marker could overtake it.
   claim @trays.size == @batches.size + 1
   claim every tray in @trays { tray.count == 0 }
@@ -91,6 +95,7 @@ pub fn Dispatcher.accept(edit self, packets: [Packet]) {
 }
 
 fn Dispatcher.accept_part(edit self, packets: [Packet]) {
+  spec routing = Routing.of(@delivered, @routes, @batches)
   sort_into_trays(packets, @routes, edit @loads, edit @trays)
   for worker in 0..@batches.size {
     add_to_batch(
@@ -100,6 +105,7 @@ fn Dispatcher.accept_part(edit self, packets: [Packet]) {
       edit @batches[worker],
       edit @outbox,
       edit @spares,
+      proof_only(routing),
     )
     @trays[worker].count = 0
   }
@@ -145,7 +151,8 @@ pub fn Dispatcher.begin_move(edit self, bucket: BucketId, to: WorkerId, now: Mon
 
   from = @routes[bucket]
   if from == @batches.size { panic("a bucket was moved while it was crossing") }
-  send_batch(from, edit @batches[from], edit @outbox, edit @spares)
+  spec routing = Routing.of(@delivered, @routes, @batches)
+  send_batch(from, edit @batches[from], edit @outbox, edit @spares, proof_only(routing))
   @outbox.push_back(Delivery { to: from, message: :release(Marker { bucket, sent: now }) })
   @routes[bucket] = u8(@batches.size)
   @crossings[bucket] = Crossing { to }
@@ -163,23 +170,43 @@ pub fn Dispatcher.finish_move(edit self, take handover: Handover) {
   @routes[bucket] = u8(to)
   @held_count += held.size
   @outbox.push_back(Delivery { to, message: :adopt(handover) })
-  add_to_batch(to, held, @batch_size, edit @batches[to], edit @outbox, edit @spares)
+  spec routing = Routing.of(@delivered, @routes, @batches)
+  add_to_batch(
+    to,
+    held,
+    @batch_size,
+    edit @batches[to],
+    edit @outbox,
+    edit @spares,
+    proof_only(routing),
+  )
 
   // The held packets are late already, so they don't wait for their batch to fill.
-  send_batch(to, edit @batches[to], edit @outbox, edit @spares)
+  send_batch(to, edit @batches[to], edit @outbox, edit @spares, proof_only(routing))
 }
 
 // Sends the unfinished batches, so that a quiet worker's packets don't wait for long, and returns
 // each bucket's load in the window.
 pub fn Dispatcher.end_window(edit self) -> List<Load> {
+  spec routing = Routing.of(@delivered, @routes, @batches)
   for worker in 0..@batches.size {
-    send_batch(worker, edit @batches[worker], edit @outbox, edit @spares)
+    send_batch(worker, edit @batches[worker], edit @outbox, edit @spares, proof_only(routing))
   }
 
   replace(edit @loads, List<Load>.filled(@routes.size, 0))
 }
 
-pub fn Dispatcher.next_delivery(edit self) -> Delivery? { @outbox.pop_front() }
+pub fn Dispatcher.next_delivery(edit self) -> Delivery? {
+  claim (result is none) == (old @outbox).is_empty()
+  claim identical(
+    @delivered,
+    if result is some(delivery) { old @delivered + [delivery] } else { old @delivered },
+  )
+
+  delivery = try @outbox.pop_front()
+  @delivered = proof_only(@delivered + [delivery])
+  delivery
+}
 
 fn add_to_batch(
   worker: WorkerId,
@@ -188,7 +215,11 @@ fn add_to_batch(
   edit batch: List<Packet>,
   edit outbox: Deque<Delivery>,
   edit spares: List<List<Packet>>,
+  routing: ProofOnly<Routing>,
 ) {
+  proved require routing.are_for(packets, worker) and routing.are_for(batch, worker)
+  proved require routing.agrees_with(outbox)
+  claim routing.are_for(batch, worker) and routing.agrees_with(outbox)
   claim every packet in batch { (old batch).has(packet) or packets.has(packet) }
 
   var done: Size = 0
@@ -196,7 +227,9 @@ fn add_to_batch(
     count = min(packets.size - done, batch_size - batch.size)
     batch.extend(packets[done..done + count])
     done += count
-    if batch.size == batch_size { send_batch(worker, edit batch, edit outbox, edit spares) }
+    if batch.size == batch_size {
+      send_batch(worker, edit batch, edit outbox, edit spares, routing)
+    }
   }
 }
 
@@ -205,7 +238,11 @@ fn send_batch(
   edit batch: List<Packet>,
   edit outbox: Deque<Delivery>,
   edit spares: List<List<Packet>>,
+  routing: ProofOnly<Routing>,
 ) {
+  proved require routing.are_for(batch, worker) and routing.agrees_with(outbox)
+  claim batch.is_empty() and routing.agrees_with(outbox)
+
   if batch.is_empty() { return }
   packets = replace(edit batch, spares.pop() else [])
   batch.clear()
