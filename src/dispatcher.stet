@@ -9,7 +9,7 @@
 //
 // This module never waits. It only lists what to send, and whoever runs it has to deliver each
 // worker's messages in that order.
-import ./history { Routing, all_go_by }
+import ./history { Routing, all_go_by, batch_keeps_order, in_bucket, packets_in }
 import ./packet { BucketId, Packet, WorkerId, first_owner, min_packet_size }
 import ./placement { Load }
 import ./scenario { Positive, Scenario }
@@ -54,14 +54,25 @@ pub type Dispatcher {
   // How many packets were held, over all the moves that have finished.
   pub readonly held_count: Int = 0,
 
-  // All that `next_delivery` has returned.
+  // All that `accept` has been given, and all that `next_delivery` has returned.
+  pub readonly arrived: ProofOnly<List<Packet>> = proof_only([]),
   pub readonly delivered: ProofOnly<List<Delivery>> = proof_only([]),
 }
+  claim @routes.size <= 65_536
+  claim every method except [accept, accept_part] { @arrived == old @arrived }
   claim every method except [next_delivery] { identical(@delivered, old @delivered) }
 
   // A packet or a marker is only sent to a worker that has been sent its bucket's state, or began
   // with it, and has had no marker for it since.
   claim Routing.of(@delivered, @routes, @batches).agrees_with(@outbox)
+
+  // Each bucket's packets have been sent once and in arrival order, apart from the latest, which
+  // are waiting in that order.
+  claim every bucket in 0..@routes.size {
+    in_bucket(@arrived, bucket)
+      == in_bucket(packets_in(@delivered + @outbox.items()), bucket)
+        + waiting(bucket, @routes, @batches, @crossings)
+  }
 
   // No packet is left in a tray, where a marker could overtake it.
   claim @trays.size == @batches.size + 1
@@ -71,12 +82,28 @@ pub type Dispatcher {
   // that isn't its owner.
   claim every worker, batch in @batches { all_go_by(batch, @routes, worker) }
 
+  claim every bucket, route in @routes {
+    route < @batches.size or (route == @batches.size and @crossings.has(bucket))
+  }
+
   // A held packet waits with its own bucket.
   claim every bucket, crossing in @crossings {
     bucket < @routes.size
       and @routes[bucket] == @batches.size
       and every packet in crossing.held { packet.bucket() == bucket }
   }
+
+// A bucket's packets that are held, or else in its owner's unfinished batch.
+spec fn waiting(
+  bucket: BucketId,
+  routes: [u8],
+  batches: [List<Packet>],
+  crossings: Map<BucketId, Crossing>,
+) -> [Packet] {
+  if crossings.get(bucket) is some(crossing) { return crossing.held }
+  route = routes.get(bucket) else return []
+  if route < batches.size { in_bucket(batches[route], bucket) } else { [] }
+}
 
 pub fn Dispatcher.new(scenario: Scenario) -> Dispatcher {
   Dispatcher {
@@ -91,13 +118,38 @@ pub fn Dispatcher.new(scenario: Scenario) -> Dispatcher {
 pub fn Dispatcher.is_moving(self) -> Bool { not @crossings.is_empty() }
 
 pub fn Dispatcher.accept(edit self, packets: [Packet]) {
-  for part in packets.chunks(tray_size) { @accept_part(part) }
+  claim @arrived == old @arrived + packets
+
+  for part in packets.chunks(tray_size) {
+    invariant @arrived + _rest.remaining().flat_map(later => later) == old @arrived + packets
+
+    @accept_part(part)
+  }
 }
 
 fn Dispatcher.accept_part(edit self, packets: [Packet]) {
+  claim @arrived == old @arrived + packets
+
+  @arrived = proof_only(@arrived + packets)
   spec routing = Routing.of(@delivered, @routes, @batches)
   sort_into_trays(packets, @routes, edit @loads, edit @trays)
+  spec sorted = @trays
   for worker in 0..@batches.size {
+    invariant @trays.size == sorted.size and @batches.size == routing.workers
+    invariant every route, tray in @trays {
+      if route < worker { tray.count == 0 } else { tray == sorted[route] }
+    }
+
+    invariant routing.agrees_with(@outbox)
+    invariant every route in 0..@batches.size { all_go_by(@batches[route], @routes, route) }
+    invariant every bucket, route in @routes {
+      in_bucket(routing.sent(@outbox), bucket) + waiting(bucket, @routes, @batches, @crossings)
+        == in_bucket(old @arrived, bucket)
+          + (if route < worker { in_bucket(packets, bucket) } else { [] })
+    }
+
+    spec sent = routing.sent(@outbox)
+    spec batch = @batches[worker]
     add_to_batch(
       worker,
       @trays[worker].contents(),
@@ -107,10 +159,27 @@ fn Dispatcher.accept_part(edit self, packets: [Packet]) {
       edit @spares,
       proof_only(routing),
     )
+    proof batch_keeps_order(
+      sent,
+      routing.sent(@outbox),
+      batch,
+      @batches[worker],
+      sorted[worker].contents(),
+      @routes,
+      worker,
+    )
     @trays[worker].count = 0
   }
 
-  for packet in @trays[@batches.size].contents() {
+  spec to_hold = @trays[@batches.size].contents()
+  for i, packet in @trays[@batches.size].contents() {
+    invariant every bucket: BucketId { @crossings.has(bucket) == (old @crossings).has(bucket) }
+    invariant every bucket, crossing in old @crossings {
+      @crossings.get(bucket) is some(now)
+        and now.to == crossing.to
+        and now.held == crossing.held + in_bucket(to_hold[..i], bucket)
+    }
+
     edit crossing = @crossings.get(packet.bucket()) else panic("a bucket's move was forgotten")
     crossing.held.push(packet)
   }
@@ -122,6 +191,11 @@ simd fn sort_into_trays(packets: [Packet], routes: [u8], edit loads: [Load], edi
   require packets.size <= tray_size, loads.size == routes.size
   proved require every tray in trays { tray.count == 0 }
   claim every route, tray in trays { all_go_by(tray.contents(), routes, route) }
+  claim every bucket, route in routes {
+    if route < trays.size {
+      in_bucket(trays[route].contents(), bucket) == in_bucket(packets, bucket)
+    }
+  }
 
   // In one loop, each packet would wait to learn whether the last one went in the same tray.
   var found = [u8(0); tray_size]
@@ -135,6 +209,13 @@ simd fn sort_into_trays(packets: [Packet], routes: [u8], edit loads: [Load], edi
   }
 
   for i, packet in packets {
+    invariant every route, tray in trays { all_go_by(tray.contents(), routes, route) }
+    invariant every bucket, route in routes {
+      if route < trays.size {
+        in_bucket(trays[route].contents(), bucket) == in_bucket(packets[..i], bucket)
+      }
+    }
+
     edit tray = trays[found[i]]
     at = tray.count
     tray.packets[at] = packet
@@ -156,6 +237,15 @@ pub fn Dispatcher.begin_move(edit self, bucket: BucketId, to: WorkerId, now: Mon
   @outbox.push_back(Delivery { to: from, message: :release(Marker { bucket, sent: now }) })
   @routes[bucket] = u8(@batches.size)
   @crossings[bucket] = Crossing { to }
+  prove routing.sent(@outbox) == routing.sent(old @outbox) + (old @batches)[from]
+  prove every other, route in old @routes {
+    waiting(other, old @routes, old @batches, old @crossings)
+      == in_bucket((old @batches)[from], other) + waiting(other, @routes, @batches, @crossings)
+  } by {
+    if route != from {
+      filter_none((old @batches)[from], packet => packet.bucket() == other)
+    }
+  }
 }
 
 pub fn Dispatcher.finish_move(edit self, take handover: Handover) {
@@ -183,13 +273,35 @@ pub fn Dispatcher.finish_move(edit self, take handover: Handover) {
 
   // The held packets are late already, so they don't wait for their batch to fill.
   send_batch(to, edit @batches[to], edit @outbox, edit @spares, proof_only(routing))
+  prove routing.sent(@outbox) == routing.sent(old @outbox) + ((old @batches)[to] + held)
+  prove every other, route in old @routes {
+    waiting(other, old @routes, old @batches, old @crossings)
+      == in_bucket((old @batches)[to] + held, other) + waiting(other, @routes, @batches, @crossings)
+  } by {
+    if route != to {
+      filter_none((old @batches)[to], packet => packet.bucket() == other)
+    }
+
+    if other == bucket {
+      filter_all(held, packet => packet.bucket() == other)
+    } else {
+      filter_none(held, packet => packet.bucket() == other)
+    }
+  }
 }
 
 // Sends the unfinished batches, so that a quiet worker's packets don't wait for long, and returns
 // each bucket's load in the window.
 pub fn Dispatcher.end_window(edit self) -> List<Load> {
+  claim every batch in @batches { batch.is_empty() }
+
   spec routing = Routing.of(@delivered, @routes, @batches)
   for worker in 0..@batches.size {
+    invariant every bucket in 0..@routes.size {
+      in_bucket(routing.sent(@outbox), bucket) + waiting(bucket, @routes, @batches, @crossings)
+        == in_bucket(@arrived, bucket)
+    }
+
     send_batch(worker, edit @batches[worker], edit @outbox, edit @spares, proof_only(routing))
   }
 
@@ -220,6 +332,7 @@ fn add_to_batch(
   proved require routing.are_for(packets, worker) and routing.are_for(batch, worker)
   proved require routing.agrees_with(outbox)
   claim routing.are_for(batch, worker) and routing.agrees_with(outbox)
+  claim routing.sent(outbox) + batch == routing.sent(old outbox) + old batch + packets
   claim every packet in batch { (old batch).has(packet) or packets.has(packet) }
 
   var done: Size = 0
@@ -242,6 +355,7 @@ fn send_batch(
 ) {
   proved require routing.are_for(batch, worker) and routing.agrees_with(outbox)
   claim batch.is_empty() and routing.agrees_with(outbox)
+  claim routing.sent(outbox) == routing.sent(old outbox) + old batch
 
   if batch.is_empty() { return }
   packets = replace(edit batch, spares.pop() else [])

@@ -3,6 +3,18 @@
 import ./dispatcher { Delivery }
 import ./packet { Packet }
 
+pub spec fn packets_in(history: [Delivery]) -> [Packet] {
+  history.flat_map(delivery => packets_of(delivery))
+}
+
+pub spec fn packets_of(delivery: Delivery) -> [Packet] {
+  if delivery.message is :packets(batch) { batch } else { [] }
+}
+
+pub spec fn in_bucket(packets: [Packet], bucket: Int) -> [Packet] {
+  packets.filter(packet => packet.bucket() == bucket)
+}
+
 // The worker that has a bucket's state after these messages. From a marker until the state is sent
 // on, nobody has it, and this is the number of workers.
 pub spec fn holder(history: [Delivery], bucket: Int, workers: Int) -> Int {
@@ -49,4 +61,43 @@ pub spec fn Routing.agrees_with(self, outbox: Deque<Delivery>) -> Bool {
 
 pub spec fn Routing.are_for(self, packets: [Packet], worker: Int) -> Bool {
   worker < @workers and all_go_by(packets, @routes, worker)
+}
+
+// The packets that have been delivered, and then those in the outbox.
+pub spec fn Routing.sent(self, outbox: Deque<Delivery>) -> [Packet] {
+  packets_in(@delivered + outbox.items())
+}
+
+// Adding to one worker's batch, and sending any of it, keeps the order of that worker's buckets and
+// doesn't touch the others.
+pub proof fn batch_keeps_order(
+  old_sent: [Packet],
+  sent: [Packet],
+  old_batch: [Packet],
+  batch: [Packet],
+  added: [Packet],
+  routes: [u8],
+  worker: Int,
+) {
+  require sent + batch == old_sent + old_batch + added
+  require all_go_by(old_batch, routes, worker),
+    all_go_by(batch, routes, worker),
+    all_go_by(added, routes, worker)
+  claim every bucket, route in routes {
+    if route == worker {
+      in_bucket(sent, bucket) + in_bucket(batch, bucket)
+        == in_bucket(old_sent, bucket) + in_bucket(old_batch, bucket) + in_bucket(added, bucket)
+    } else {
+      in_bucket(sent, bucket) == in_bucket(old_sent, bucket)
+    }
+  } by {
+    filter_join(sent, batch, packet => packet.bucket() == bucket)
+    filter_join(old_sent, old_batch, packet => packet.bucket() == bucket)
+    filter_join(old_sent + old_batch, added, packet => packet.bucket() == bucket)
+    if route != worker {
+      filter_none(batch, packet => packet.bucket() == bucket)
+      filter_none(old_batch, packet => packet.bucket() == bucket)
+      filter_none(added, packet => packet.bucket() == bucket)
+    }
+  }
 }
