@@ -9,7 +9,7 @@
 //
 // This module never waits. It only lists what to send, and whoever runs it has to deliver each
 // worker's messages in that order.
-import ./history { Routing, all_go_by, batch_keeps_order, in_bucket, packets_in }
+import ./history { Routing, all_go_by, are_loads_of, batch_keeps_order, in_bucket, packets_in }
 import ./packet { BucketId, Packet, WorkerId, first_owner, min_packet_size }
 import ./placement { Load }
 import ./scenario { Positive, Scenario }
@@ -54,12 +54,15 @@ pub type Dispatcher {
   // How many packets were held, over all the moves that have finished.
   pub readonly held_count: Int = 0,
 
-  // All that `accept` has been given, and all that `next_delivery` has returned.
+  // All that `accept` has been given, the part of that since the last window ended, and all that
+  // `next_delivery` has returned.
   pub readonly arrived: ProofOnly<List<Packet>> = proof_only([]),
+  pub readonly window: ProofOnly<List<Packet>> = proof_only([]),
   pub readonly delivered: ProofOnly<List<Delivery>> = proof_only([]),
 }
   claim @routes.size <= 65_536
   claim every method except [accept, accept_part] { @arrived == old @arrived }
+  claim every method except [accept, accept_part, end_window] { @window == old @window }
   claim every method except [next_delivery] { identical(@delivered, old @delivered) }
 
   // A packet or a marker is only sent to a worker that has been sent its bucket's state, or began
@@ -73,6 +76,10 @@ pub type Dispatcher {
       == in_bucket(packets_in(@delivered + @outbox.items()), bucket)
         + waiting(bucket, @routes, @batches, @crossings)
   }
+
+  // The loads are this window's bytes, and every packet has a bucket to count for.
+  claim @loads.size == @routes.size and are_loads_of(@loads, @window)
+  claim every packet in @arrived { packet.bucket() < @routes.size }
 
   // No packet is left in a tray, where a marker could overtake it.
   claim @trays.size == @batches.size + 1
@@ -118,19 +125,21 @@ pub fn Dispatcher.new(scenario: Scenario) -> Dispatcher {
 pub fn Dispatcher.is_moving(self) -> Bool { not @crossings.is_empty() }
 
 pub fn Dispatcher.accept(edit self, packets: [Packet]) {
-  claim @arrived == old @arrived + packets
+  claim @arrived == old @arrived + packets and @window == old @window + packets
 
   for part in packets.chunks(tray_size) {
     invariant @arrived + _rest.remaining().flat_map(later => later) == old @arrived + packets
+    invariant @window + _rest.remaining().flat_map(later => later) == old @window + packets
 
     @accept_part(part)
   }
 }
 
 fn Dispatcher.accept_part(edit self, packets: [Packet]) {
-  claim @arrived == old @arrived + packets
+  claim @arrived == old @arrived + packets and @window == old @window + packets
 
   @arrived = proof_only(@arrived + packets)
+  @window = proof_only(@window + packets)
   spec routing = Routing.of(@delivered, @routes, @batches)
   sort_into_trays(packets, @routes, edit @loads, edit @trays)
   spec sorted = @trays
@@ -195,6 +204,11 @@ simd fn sort_into_trays(packets: [Packet], routes: [u8], edit loads: [Load], edi
     if route < trays.size {
       in_bucket(trays[route].contents(), bucket) == in_bucket(packets, bucket)
     }
+  }
+
+  claim every packet in packets { packet.bucket() < routes.size }
+  claim every bucket, load in loads {
+    load == (old loads)[bucket] + in_bucket(packets, bucket).sum(packet => packet.size())
   }
 
   // In one loop, each packet would wait to learn whether the last one went in the same tray.
@@ -294,6 +308,7 @@ pub fn Dispatcher.finish_move(edit self, take handover: Handover) {
 // each bucket's load in the window.
 pub fn Dispatcher.end_window(edit self) -> List<Load> {
   claim every batch in @batches { batch.is_empty() }
+  claim are_loads_of(result, old @window) and @window.is_empty()
 
   spec routing = Routing.of(@delivered, @routes, @batches)
   for worker in 0..@batches.size {
@@ -302,9 +317,13 @@ pub fn Dispatcher.end_window(edit self) -> List<Load> {
         == in_bucket(@arrived, bucket)
     }
 
+    spec sent = routing.sent(@outbox)
+    spec batch = @batches[worker]
     send_batch(worker, edit @batches[worker], edit @outbox, edit @spares, proof_only(routing))
+    proof batch_keeps_order(sent, routing.sent(@outbox), batch, [], [], @routes, worker)
   }
 
+  @window = proof_only([])
   replace(edit @loads, List<Load>.filled(@routes.size, 0))
 }
 

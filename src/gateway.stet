@@ -8,17 +8,18 @@ import queue
 import ./audit { Audit, audit }
 import ./balancer { Policy, rebalance }
 import ./dispatcher { Dispatcher }
+import ./history { are_loads_of }
 import ./imbalance { Imbalance }
 import ./inbox { Inbox, Inboxes }
 import ./packet { Packet, WorkerId }
 import ./placement { Move, Placement }
-import ./scenario { Scenario }
+import ./scenario { Positive, Scenario }
 import ./traffic { Traffic }
 import ./worker { Handover, Message, Worker }
 
 // How many packets the dispatcher takes in before it looks at the queues again. It's half of what a
 // queue holds, so that short queues still give quick handovers.
-fn burst_size(scenario: Scenario) -> Int {
+fn burst_size(scenario: Scenario) -> Positive {
   Int((i128(scenario.batch) * scenario.queue / 2).clamp(64, 2048))
 }
 
@@ -126,8 +127,9 @@ fn run_worker(take worker: Worker, polls: Size, on_leave: fn(WorkerId, [Packet])
 type Front {
   traffic: Traffic,
   dispatcher: Dispatcher,
+  placement: Placement,
   imbalance: Imbalance,
-  burst_size: Int,
+  burst_size: Positive,
   polls: Size,
 
   // The messages for each worker, while they're being delivered.
@@ -142,10 +144,11 @@ fn run_front(scenario: Scenario, policy: Policy, polls: Size, on_move: fn(Move))
     if not Threads.start(worker) { fail ThreadRefused { worker: id } }
   }
 
-  var placement = Placement.new(scenario), remaining: Int = scenario.packets
+  var remaining: Int = scenario.packets
   var front = Front {
     traffic,
     dispatcher: Dispatcher.new(scenario),
+    placement: Placement.new(scenario),
     imbalance: Imbalance.new(scenario.workers, scenario.packets.ceil_div(scenario.window)),
     burst_size: burst_size(scenario),
     polls,
@@ -155,15 +158,11 @@ fn run_front(scenario: Scenario, policy: Policy, polls: Size, on_move: fn(Move))
 
   loop {
     packet_count = min(remaining, scenario.window)
-    front.dispatch(packet_count)
+    front.run_window(packet_count)
     remaining -= packet_count
-
-    placement.begin_round(front.dispatcher.end_window())
-    front.imbalance.record(placement.worker_loads)
-    front.finish_all_moves()
     if remaining == 0 { break }
 
-    for move in rebalance(edit placement, policy, scenario.moves) {
+    for move in rebalance(edit front.placement, policy, scenario.moves) {
       on_move(move)
       front.dispatcher.begin_move(move.bucket, move.to, Clock.monotonic())
     }
@@ -175,9 +174,31 @@ fn run_front(scenario: Scenario, policy: Policy, polls: Size, on_move: fn(Move))
   front
 }
 
-fn Front.dispatch(edit self, packet_count: Int) {
+fn Front.run_window(edit self, packet_count: Size) {
+  proved require @dispatcher.window.is_empty()
+  claim @dispatcher.window.is_empty()
+
+  // The next round's loads are the bytes of exactly the packets that arrive here.
+  claim @dispatcher.arrived.size == old @dispatcher.arrived.size + packet_count
+  claim are_loads_of(@placement.loads, @dispatcher.arrived[old @dispatcher.arrived.size..])
+  claim @placement.round == old @placement.round + 1
+
+  @dispatch(packet_count)
+  @placement.begin_round(@dispatcher.end_window())
+  @imbalance.record(@placement.worker_loads)
+  @finish_all_moves()
+}
+
+fn Front.dispatch(edit self, packet_count: Size) {
+  proved require @dispatcher.window.is_empty()
+  claim @dispatcher.window.size == packet_count
+  claim @dispatcher.arrived == old @dispatcher.arrived + @dispatcher.window
+
   for done in 0..packet_count by @burst_size {
-    @traffic.send(min(@burst_size, packet_count - done), packets => @dispatcher.accept(packets))
+    invariant @dispatcher.window.size == min(done, packet_count)
+    invariant @dispatcher.arrived == old @dispatcher.arrived + @dispatcher.window
+
+    take_in(min(@burst_size, packet_count - done), edit @traffic, edit @dispatcher)
     while @dispatcher.is_moving() {
       :ok(handover) = queue.try_pop<Handover>(HandedBack.handle) else break
       @dispatcher.finish_move(handover)
@@ -185,6 +206,15 @@ fn Front.dispatch(edit self, packet_count: Int) {
 
     @deliver()
   }
+}
+
+fn take_in(count: Size, edit traffic: Traffic, edit dispatcher: Dispatcher) {
+  claim dispatcher.window.size == old dispatcher.window.size + count
+  claim dispatcher.arrived
+    == old dispatcher.arrived + dispatcher.window[old dispatcher.window.size..]
+  claim (old dispatcher.window).is_prefix_of(dispatcher.window)
+
+  traffic.send(count, packets => dispatcher.accept(packets))
 }
 
 // One round's moves finish before the next round's begin. That limits the held packets to one

@@ -2,6 +2,7 @@
 // worker would.
 import ./dispatcher { Delivery }
 import ./packet { Packet }
+import ./placement { Load }
 
 pub spec fn packets_in(history: [Delivery]) -> [Packet] {
   history.flat_map(delivery => packets_of(delivery))
@@ -13,6 +14,13 @@ pub spec fn packets_of(delivery: Delivery) -> [Packet] {
 
 pub spec fn in_bucket(packets: [Packet], bucket: Int) -> [Packet] {
   packets.filter(packet => packet.bucket() == bucket)
+}
+
+// Each load is the bytes that these packets have for its bucket.
+pub spec fn are_loads_of(loads: [Load], packets: [Packet]) -> Bool {
+  every bucket, load in loads {
+    load == in_bucket(packets, bucket).sum(packet => packet.size())
+  }
 }
 
 // The worker that has a bucket's state after these messages. From a marker until the state is sent
