@@ -16,6 +16,9 @@ const tolerated_percent = 5
 // Makes this round's moves, and returns them in order. Each is from the busiest worker to the
 // idlest, once the earlier moves are counted.
 pub fn rebalance(edit placement: Placement, policy: Policy, max_moves: Size) -> List<Move> {
+  claim placement.accepted == old placement.accepted + result and result.size <= max_moves
+  claim placement.loads == old placement.loads and placement.round == old placement.round
+
   var moves = List<Move>()
   while moves.size < max_moves {
     busiest = placement.worker_loads.find_max_by(load => load) else panic("there is a worker")

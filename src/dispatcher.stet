@@ -11,7 +11,7 @@
 // worker's messages in that order.
 import ./history { Routing, all_go_by, are_loads_of, batch_keeps_order, in_bucket, packets_in }
 import ./packet { BucketId, Packet, WorkerId, first_owner, min_packet_size }
-import ./placement { Load }
+import ./placement { Load, owner_after }
 import ./scenario { Positive, Scenario }
 import ./worker { Handover, Marker, Message }
 
@@ -37,7 +37,7 @@ pub type Dispatcher {
   batch_size: Positive,
 
   // A bucket's route is the number of its owner. While it's crossing, it's the number of workers.
-  routes: List<u8>,
+  pub readonly routes: List<u8>,
   crossings: Map<BucketId, Crossing> = Map(),
   trays: List<Tray>,
 
@@ -59,10 +59,17 @@ pub type Dispatcher {
   pub readonly arrived: ProofOnly<List<Packet>> = proof_only([]),
   pub readonly window: ProofOnly<List<Packet>> = proof_only([]),
   pub readonly delivered: ProofOnly<List<Delivery>> = proof_only([]),
+
+  // Each move that has begun, as its bucket and the new owner.
+  pub readonly begun: ProofOnly<List<(BucketId, WorkerId)>> = proof_only([]),
 }
   claim @routes.size <= 65_536
   claim every method except [accept, accept_part] { @arrived == old @arrived }
   claim every method except [accept, accept_part, end_window] { @window == old @window }
+  claim every method except [begin_move] { @begun == old @begun }
+  claim every method {
+    @routes.size == old @routes.size and @batches.size == old @batches.size
+  }
   claim every method except [next_delivery] { identical(@delivered, old @delivered) }
 
   // A packet or a marker is only sent to a worker that has been sent its bucket's state, or began
@@ -75,6 +82,12 @@ pub type Dispatcher {
     in_bucket(@arrived, bucket)
       == in_bucket(packets_in(@delivered + @outbox.items()), bucket)
         + waiting(bucket, @routes, @batches, @crossings)
+  }
+
+  // Only those moves change where a bucket's packets go.
+  claim every bucket, route in @routes {
+    owner_after(@begun, bucket, @batches.size)
+      == if @crossings.get(bucket) is some(crossing) { crossing.to } else { route }
   }
 
   // The loads are this window's bytes, and every packet has a bucket to count for.
@@ -121,6 +134,8 @@ pub fn Dispatcher.new(scenario: Scenario) -> Dispatcher {
     loads: List<Load>.filled(scenario.buckets, 0),
   }
 }
+
+pub spec fn Dispatcher.worker_count(self) -> Int { @batches.size }
 
 pub fn Dispatcher.is_moving(self) -> Bool { not @crossings.is_empty() }
 
@@ -243,6 +258,7 @@ pub fn Dispatcher.begin_move(edit self, bucket: BucketId, to: WorkerId, now: Mon
     == Delivery { to: (old @routes)[bucket], message: :release(Marker { bucket, sent: now }) }
 
   claim @routes[bucket] == @batches.size and @crossings.get(bucket) == Crossing { to }
+  claim @begun == old @begun + [(bucket, to)]
 
   from = @routes[bucket]
   if from == @batches.size { panic("a bucket was moved while it was crossing") }
@@ -251,6 +267,7 @@ pub fn Dispatcher.begin_move(edit self, bucket: BucketId, to: WorkerId, now: Mon
   @outbox.push_back(Delivery { to: from, message: :release(Marker { bucket, sent: now }) })
   @routes[bucket] = u8(@batches.size)
   @crossings[bucket] = Crossing { to }
+  @begun = proof_only(@begun + [(bucket, to)])
   prove routing.sent(@outbox) == routing.sent(old @outbox) + (old @batches)[from]
   prove every other, route in old @routes {
     waiting(other, old @routes, old @batches, old @crossings)

@@ -12,7 +12,7 @@ import ./history { are_loads_of }
 import ./imbalance { Imbalance }
 import ./inbox { Inbox, Inboxes }
 import ./packet { Packet, WorkerId }
-import ./placement { Move, Placement }
+import ./placement { Move, Placement, changes_in }
 import ./scenario { Positive, Scenario }
 import ./traffic { Traffic }
 import ./worker { Handover, Message, Worker }
@@ -136,8 +136,18 @@ type Front {
   outgoing: List<Deque<Message>>,
   started: MonotonicTime,
 }
+  // The dispatcher carries out just the moves that the placement accepted, once each and in order.
+  claim @dispatcher.begun == changes_in(@placement.accepted)
+  claim @dispatcher.routes.size == @placement.owners.size
+  claim @dispatcher.worker_count() == @placement.worker_loads.size
 
 fn run_front(scenario: Scenario, policy: Policy, polls: Size, on_move: fn(Move)) -> Front {
+  // Rounds only begin with a window's measurement, and each has one set of moves.
+  claim never uses Placement.begin_round except [Front.run_window]
+  claim before Front.begin_moves(_, _, _, _) {
+    Front.run_window.calls.size == Front.begin_moves.calls.size + 1
+  }
+
   traffic = Traffic.new(scenario)
   for id in 0..scenario.workers {
     worker = Worker.new(id, scenario, traffic.bucket_sizes)
@@ -161,13 +171,7 @@ fn run_front(scenario: Scenario, policy: Policy, polls: Size, on_move: fn(Move))
     front.run_window(packet_count)
     remaining -= packet_count
     if remaining == 0 { break }
-
-    for move in rebalance(edit front.placement, policy, scenario.moves) {
-      on_move(move)
-      front.dispatcher.begin_move(move.bucket, move.to, Clock.monotonic())
-    }
-
-    front.deliver()
+    front.begin_moves(policy, scenario.moves, on_move)
   }
 
   for id in 0..scenario.workers { Inboxes.close(id) }
@@ -183,10 +187,30 @@ fn Front.run_window(edit self, packet_count: Size) {
   claim are_loads_of(@placement.loads, @dispatcher.arrived[old @dispatcher.arrived.size..])
   claim @placement.round == old @placement.round + 1
 
+  // The round begins with every bucket where the placement has it, so the loads are real ones.
+  claim not @dispatcher.is_moving() and @dispatcher.routes == @placement.owners
+
   @dispatch(packet_count)
   @placement.begin_round(@dispatcher.end_window())
   @imbalance.record(@placement.worker_loads)
   @finish_all_moves()
+}
+
+fn Front.begin_moves(edit self, policy: Policy, max_moves: Size, on_move: fn(Move)) {
+  claim @dispatcher.window == old @dispatcher.window
+
+  // The moves are chosen on the loads that were measured.
+  claim @placement.loads == old @placement.loads and @placement.round == old @placement.round
+
+  moves = rebalance(edit @placement, policy, max_moves)
+  for i, move in moves {
+    invariant @dispatcher.begun == old @dispatcher.begun + changes_in(moves[..i])
+
+    on_move(move)
+    @dispatcher.begin_move(move.bucket, move.to, Clock.monotonic())
+  }
+
+  @deliver()
 }
 
 fn Front.dispatch(edit self, packet_count: Size) {

@@ -8,6 +8,16 @@ pub type Load = Int where it >= 0
 
 pub data Move { round: Int, bucket: BucketId, from: WorkerId, to: WorkerId, load: Load }
 
+// A bucket and the worker that it goes to.
+pub spec fn changes_in(moves: [Move]) -> [(BucketId, WorkerId)] {
+  moves.map(move => (move.bucket, move.to))
+}
+
+pub spec fn owner_after(changes: [(BucketId, WorkerId)], bucket: Int, workers: Int) -> Int {
+  (moved, to) = changes.last() else return if workers > 0 { bucket % workers } else { 0 }
+  if moved == bucket { to } else { owner_after(changes[..changes.size - 1], bucket, workers) }
+}
+
 pub type Placement {
   // These have an item for each bucket, and are kept apart so that a policy can search them
   // quickly.
@@ -21,10 +31,29 @@ pub type Placement {
 
   // How many more rounds a bucket stays put for, after the one in which it moved.
   cooldown: Size,
+
+  // Every move that `try_move` has accepted.
+  pub readonly accepted: ProofOnly<List<Move>> = proof_only([]),
 }
+  claim every method except [try_move] { @accepted == old @accepted }
+  claim every bucket, owner in @owners {
+    owner == owner_after(changes_in(@accepted), bucket, @worker_loads.size)
+  }
+
   claim @loads.size == @owners.size and @moved_in_round.size == @owners.size
   claim every worker in 0..@worker_loads.size {
     @worker_loads[worker] == load_of(@owners, @loads, worker)
+  }
+
+  // Over a whole run, no two moves of a bucket are within its cooling-off period.
+  claim every j, later in @accepted {
+    every i in 0..j {
+      @accepted[i].bucket != later.bucket or later.round > @accepted[i].round + @cooldown
+    }
+  }
+
+  claim every move in @accepted {
+    @moved_in_round.get(move.bucket) is some(some(latest)) and move.round <= latest
   }
 
 spec fn load_of(owners: [u8], loads: [Load], worker: Int) -> Int {
@@ -103,6 +132,8 @@ pub fn Placement.try_move(edit self, bucket: BucketId, to: WorkerId) -> Move? {
     @owners == before and @moved_in_round == last_moves
   }
 
+  claim @accepted == if result is some(move) { old @accepted + [move] } else { old @accepted }
+
   // No worker is pushed up to the highest load that there was, or past it.
   claim every worker in 0..@worker_loads.size {
     @worker_loads[worker] <= (old @worker_loads)[worker]
@@ -115,5 +146,7 @@ pub fn Placement.try_move(edit self, bucket: BucketId, to: WorkerId) -> Move? {
   @moved_in_round[bucket] = @round
   @worker_loads[from] -= load
   @worker_loads[to] += load
-  Move { round: @round, bucket, from, to, load }
+  move = Move { round: @round, bucket, from, to, load }
+  @accepted = proof_only(@accepted + [move])
+  move
 }
