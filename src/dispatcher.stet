@@ -84,6 +84,11 @@ pub type Dispatcher {
         + waiting(bucket, @routes, @batches, @crossings)
   }
 
+  // A packet that's held is counted once, when it's let go.
+  claim every method except [accept, accept_part] {
+    @held_count + held_in(@crossings) == old @held_count + held_in(old @crossings)
+  }
+
   // Only those moves change where a bucket's packets go.
   claim every bucket, route in @routes {
     owner_after(@begun, bucket, @batches.size)
@@ -137,14 +142,31 @@ pub fn Dispatcher.new(scenario: Scenario) -> Dispatcher {
 
 pub spec fn Dispatcher.worker_count(self) -> Int { @batches.size }
 
+pub spec fn Dispatcher.held_now(self) -> Int { held_in(@crossings) }
+
+spec fn held_in(crossings: Map<BucketId, Crossing>) -> Int {
+  crossings.values().sum(crossing => crossing.held.size)
+}
+
+spec fn count_going_by(packets: [Packet], routes: [u8], route: Int) -> Int {
+  packets.count(packet => routes.get(packet.bucket()) is some(own) and own == route)
+}
+
 pub fn Dispatcher.is_moving(self) -> Bool { not @crossings.is_empty() }
 
 pub fn Dispatcher.accept(edit self, packets: [Packet]) {
   claim @arrived == old @arrived + packets and @window == old @window + packets
 
+  // It holds just the packets whose buckets are crossing.
+  claim @held_now() == (old self).held_now() + count_going_by(packets, @routes, @batches.size)
+  claim @held_count == old @held_count and @routes == old @routes
+
   for part in packets.chunks(tray_size) {
     invariant @arrived + _rest.remaining().flat_map(later => later) == old @arrived + packets
     invariant @window + _rest.remaining().flat_map(later => later) == old @window + packets
+    invariant @held_now()
+        + count_going_by(_rest.remaining().flat_map(later => later), @routes, @batches.size)
+      == (old self).held_now() + count_going_by(packets, @routes, @batches.size)
 
     @accept_part(part)
   }
@@ -152,6 +174,8 @@ pub fn Dispatcher.accept(edit self, packets: [Packet]) {
 
 fn Dispatcher.accept_part(edit self, packets: [Packet]) {
   claim @arrived == old @arrived + packets and @window == old @window + packets
+  claim @held_now() == (old self).held_now() + count_going_by(packets, @routes, @batches.size)
+  claim @held_count == old @held_count and @routes == old @routes
 
   @arrived = proof_only(@arrived + packets)
   @window = proof_only(@window + packets)
@@ -197,6 +221,7 @@ fn Dispatcher.accept_part(edit self, packets: [Packet]) {
 
   spec to_hold = @trays[@batches.size].contents()
   for i, packet in @trays[@batches.size].contents() {
+    invariant held_in(@crossings) == held_in(old @crossings) + i
     invariant every bucket: BucketId { @crossings.has(bucket) == (old @crossings).has(bucket) }
     invariant every bucket, crossing in old @crossings {
       @crossings.get(bucket) is some(now)
@@ -221,6 +246,7 @@ simd fn sort_into_trays(packets: [Packet], routes: [u8], edit loads: [Load], edi
     }
   }
 
+  claim every route, tray in trays { tray.count == count_going_by(packets, routes, route) }
   claim every packet in packets { packet.bucket() < routes.size }
   claim every bucket, load in loads {
     load == (old loads)[bucket] + in_bucket(packets, bucket).sum(packet => packet.size())
@@ -238,6 +264,10 @@ simd fn sort_into_trays(packets: [Packet], routes: [u8], edit loads: [Load], edi
   }
 
   for i, packet in packets {
+    invariant every route, tray in trays {
+      tray.count == count_going_by(packets[..i], routes, route)
+    }
+
     invariant every route, tray in trays { all_go_by(tray.contents(), routes, route) }
     invariant every bucket, route in routes {
       if route < trays.size {
@@ -258,7 +288,7 @@ pub fn Dispatcher.begin_move(edit self, bucket: BucketId, to: WorkerId, now: Mon
     == Delivery { to: (old @routes)[bucket], message: :release(Marker { bucket, sent: now }) }
 
   claim @routes[bucket] == @batches.size and @crossings.get(bucket) == Crossing { to }
-  claim @begun == old @begun + [(bucket, to)]
+  claim @begun == old @begun + [(bucket, to)] and @held_count == old @held_count
 
   from = @routes[bucket]
   if from == @batches.size { panic("a bucket was moved while it was crossing") }
@@ -282,7 +312,13 @@ pub fn Dispatcher.begin_move(edit self, bucket: BucketId, to: WorkerId, now: Mon
 pub fn Dispatcher.finish_move(edit self, take handover: Handover) {
   // The state goes to the new owner, ahead of the held packets.
   claim (old @crossings).get((old handover).marker.bucket) is some(crossing)
-    and @outbox.get(old @outbox.size) == Delivery { to: crossing.to, message: :adopt(old handover) }
+    and @outbox.size > old @outbox.size
+    and identical(@outbox.items()[old @outbox.size], Delivery {
+      to: crossing.to,
+      message: :adopt(old handover),
+    })
+
+  claim @held_now() <= (old self).held_now()
 
   bucket = handover.marker.bucket
   Crossing { to, held } =
@@ -369,6 +405,7 @@ fn add_to_batch(
   proved require routing.agrees_with(outbox)
   claim routing.are_for(batch, worker) and routing.agrees_with(outbox)
   claim routing.sent(outbox) + batch == routing.sent(old outbox) + old batch + packets
+  claim identical(outbox.items()[..old outbox.size], old outbox.items())
   claim every packet in batch { (old batch).has(packet) or packets.has(packet) }
 
   var done: Size = 0
@@ -392,6 +429,7 @@ fn send_batch(
   proved require routing.are_for(batch, worker) and routing.agrees_with(outbox)
   claim batch.is_empty() and routing.agrees_with(outbox)
   claim routing.sent(outbox) == routing.sent(old outbox) + old batch
+  claim identical(outbox.items()[..old outbox.size], old outbox.items())
 
   if batch.is_empty() { return }
   packets = replace(edit batch, spares.pop() else [])

@@ -142,6 +142,10 @@ type Front {
   claim @dispatcher.worker_count() == @placement.worker_loads.size
 
 fn run_front(scenario: Scenario, policy: Policy, polls: Size, on_move: fn(Move)) -> Front {
+  // At most one window's packets are ever held, even if all of those that are coming in are.
+  claim before take_in(count, _, dispatcher) { dispatcher.held_now() + count <= scenario.window }
+  claim never uses Dispatcher.accept except [take_in]
+
   // Rounds only begin with a window's measurement, and each has one set of moves.
   claim never uses Placement.begin_round except [Front.run_window]
   claim before Front.begin_moves(_, _, _, _) {
@@ -167,6 +171,8 @@ fn run_front(scenario: Scenario, policy: Policy, polls: Size, on_move: fn(Move))
   }
 
   loop {
+    invariant front.dispatcher.held_now() == 0
+
     packet_count = min(remaining, scenario.window)
     front.run_window(packet_count)
     remaining -= packet_count
@@ -179,8 +185,9 @@ fn run_front(scenario: Scenario, policy: Policy, polls: Size, on_move: fn(Move))
 }
 
 fn Front.run_window(edit self, packet_count: Size) {
-  proved require @dispatcher.window.is_empty()
-  claim @dispatcher.window.is_empty()
+  proved require @dispatcher.window.is_empty() and @dispatcher.held_now() == 0
+  claim @dispatcher.window.is_empty() and @dispatcher.held_now() == 0
+  claim before take_in(count, _, dispatcher) { dispatcher.held_now() + count <= packet_count }
 
   // The next round's loads are the bytes of exactly the packets that arrive here.
   claim @dispatcher.arrived.size == old @dispatcher.arrived.size + packet_count
@@ -198,6 +205,7 @@ fn Front.run_window(edit self, packet_count: Size) {
 
 fn Front.begin_moves(edit self, policy: Policy, max_moves: Size, on_move: fn(Move)) {
   claim @dispatcher.window == old @dispatcher.window
+  claim @dispatcher.held_now() == (old @dispatcher).held_now()
 
   // The moves are chosen on the loads that were measured.
   claim @placement.loads == old @placement.loads and @placement.round == old @placement.round
@@ -214,11 +222,14 @@ fn Front.begin_moves(edit self, policy: Policy, max_moves: Size, on_move: fn(Mov
 }
 
 fn Front.dispatch(edit self, packet_count: Size) {
-  proved require @dispatcher.window.is_empty()
+  proved require @dispatcher.window.is_empty() and @dispatcher.held_now() == 0
+  claim before take_in(count, _, dispatcher) { dispatcher.held_now() + count <= packet_count }
+
   claim @dispatcher.window.size == packet_count
   claim @dispatcher.arrived == old @dispatcher.arrived + @dispatcher.window
 
   for done in 0..packet_count by @burst_size {
+    invariant @dispatcher.held_now() <= @dispatcher.window.size
     invariant @dispatcher.window.size == min(done, packet_count)
     invariant @dispatcher.arrived == old @dispatcher.arrived + @dispatcher.window
 
@@ -233,6 +244,7 @@ fn Front.dispatch(edit self, packet_count: Size) {
 }
 
 fn take_in(count: Size, edit traffic: Traffic, edit dispatcher: Dispatcher) {
+  claim dispatcher.held_now() <= (old dispatcher).held_now() + count
   claim dispatcher.window.size == old dispatcher.window.size + count
   claim dispatcher.arrived
     == old dispatcher.arrived + dispatcher.window[old dispatcher.window.size..]
