@@ -43,7 +43,7 @@ pub type Dispatcher {
 
   // Each worker's unfinished batch.
   batches: List<List<Packet>>,
-  outbox: Deque<Delivery> = Deque(),
+  pub readonly outbox: Deque<Delivery> = Deque(),
 
   // Lists that the workers have finished with. Only their memory is used.
   pub spares: List<List<Packet>> = [],
@@ -141,6 +141,17 @@ pub fn Dispatcher.new(scenario: Scenario) -> Dispatcher {
 }
 
 pub spec fn Dispatcher.worker_count(self) -> Int { @batches.size }
+
+pub spec fn Dispatcher.has_no_batches(self) -> Bool {
+  every batch in @batches { batch.is_empty() }
+}
+
+// Every packet that has arrived has been delivered once, and each bucket's in arrival order.
+pub spec fn Dispatcher.has_delivered_all(self) -> Bool {
+  every bucket in 0..@routes.size {
+    in_bucket(packets_in(@delivered), bucket) == in_bucket(@arrived, bucket)
+  }
+}
 
 pub spec fn Dispatcher.held_now(self) -> Int { held_in(@crossings) }
 
@@ -319,6 +330,7 @@ pub fn Dispatcher.finish_move(edit self, take handover: Handover) {
     })
 
   claim @held_now() <= (old self).held_now()
+  claim if (old self).has_no_batches() { @has_no_batches() }
 
   bucket = handover.marker.bucket
   Crossing { to, held } =
@@ -360,7 +372,7 @@ pub fn Dispatcher.finish_move(edit self, take handover: Handover) {
 // Sends the unfinished batches, so that a quiet worker's packets don't wait for long, and returns
 // each bucket's load in the window.
 pub fn Dispatcher.end_window(edit self) -> List<Load> {
-  claim every batch in @batches { batch.is_empty() }
+  claim @has_no_batches()
   claim are_loads_of(result, old @window) and @window.is_empty()
 
   spec routing = Routing.of(@delivered, @routes, @batches)

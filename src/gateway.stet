@@ -7,8 +7,8 @@ import cores
 import queue
 import ./audit { Audit, audit }
 import ./balancer { Policy, rebalance }
-import ./dispatcher { Dispatcher }
-import ./history { are_loads_of }
+import ./dispatcher { Delivery, Dispatcher }
+import ./history { are_loads_of, messages_for }
 import ./imbalance { Imbalance }
 import ./inbox { Inbox, Inboxes }
 import ./packet { Packet, WorkerId }
@@ -140,8 +140,17 @@ type Front {
   claim @dispatcher.begun == changes_in(@placement.accepted)
   claim @dispatcher.routes.size == @placement.owners.size
   claim @dispatcher.worker_count() == @placement.worker_loads.size
+  claim every messages in @outgoing { messages.is_empty() }
 
 fn run_front(scenario: Scenario, policy: Policy, polls: Size, on_move: fn(Move)) -> Front {
+  // All of the scenario's packets have been sent before any queue is closed.
+  claim if succeeds {
+    result.dispatcher.arrived.size == scenario.packets and result.dispatcher.has_delivered_all()
+  }
+
+  claim before Front.run_window(_, _) { Inboxes.close never called }
+  claim never uses Dispatcher.next_delivery except [Front.deliver]
+
   // At most one window's packets are ever held, even if all of those that are coming in are.
   claim before take_in(count, _, dispatcher) { dispatcher.held_now() + count <= scenario.window }
   claim never uses Dispatcher.accept except [take_in]
@@ -172,6 +181,7 @@ fn run_front(scenario: Scenario, policy: Policy, polls: Size, on_move: fn(Move))
 
   loop {
     invariant front.dispatcher.held_now() == 0
+    invariant front.dispatcher.arrived.size + remaining == scenario.packets
 
     packet_count = min(remaining, scenario.window)
     front.run_window(packet_count)
@@ -196,6 +206,7 @@ fn Front.run_window(edit self, packet_count: Size) {
 
   // The round begins with every bucket where the placement has it, so the loads are real ones.
   claim not @dispatcher.is_moving() and @dispatcher.routes == @placement.owners
+  claim @dispatcher.has_delivered_all()
 
   @dispatch(packet_count)
   @placement.begin_round(@dispatcher.end_window())
@@ -256,6 +267,11 @@ fn take_in(count: Size, edit traffic: Traffic, edit dispatcher: Dispatcher) {
 // One round's moves finish before the next round's begin. That limits the held packets to one
 // window, and lets the balancer's choices ignore how fast the threads happen to be.
 fn Front.finish_all_moves(edit self) {
+  proved require @dispatcher.has_no_batches()
+  claim not @dispatcher.is_moving()
+    and @dispatcher.has_no_batches()
+    and @dispatcher.outbox.is_empty()
+
   @deliver()
   while @dispatcher.is_moving() {
     :ok(handover) =
@@ -267,11 +283,42 @@ fn Front.finish_all_moves(edit self) {
 
 // Waits while a worker's queue is full, so an overloaded worker slows the traffic and drops none.
 fn Front.deliver(edit self) {
+  // Each worker is sent just its own messages from the outbox, in order, and none is left out.
+  spec listed = old @dispatcher.outbox.items()
+  claim before inbox.send(worker, messages, _, _) {
+    identical(messages.items(), messages_for(listed, worker))
+      and inbox.send(worker: worker) never called
+  }
+
+  claim every delivery in listed { inbox.send(worker: delivery.to) returned _ }
+  claim @dispatcher.outbox.is_empty()
+
+  spec var taken = List<Delivery>()
   while take @dispatcher.next_delivery() is some(delivery) {
+    invariant identical(taken + @dispatcher.outbox.items(), listed)
+    invariant every each in taken { each.to < @outgoing.size }
+    invariant every worker, messages in @outgoing {
+      identical(messages.items(), messages_for(taken, worker))
+    }
+
+    spec taken += [delivery]
     @outgoing[delivery.to].push_back(take delivery.message)
   }
 
   for worker in 0..@outgoing.size {
+    invariant every id, messages in @outgoing {
+      if id < worker {
+        messages.is_empty()
+      } else {
+        identical(messages.items(), messages_for(listed, id))
+      }
+    }
+
+    invariant every inbox.send(id, _, _, _) returned _ { id < worker }
+    invariant every delivery in listed {
+      delivery.to >= worker or inbox.send(worker: delivery.to) returned _
+    }
+
     if not @outgoing[worker].is_empty() {
       inbox.send(worker, edit @outgoing[worker], edit @dispatcher.spares, @polls)
     }

@@ -3,6 +3,7 @@
 import ./dispatcher { Delivery }
 import ./packet { Packet }
 import ./placement { Load }
+import ./worker { Message }
 
 pub spec fn packets_in(history: [Delivery]) -> [Packet] {
   history.flat_map(delivery => packets_of(delivery))
@@ -14,6 +15,10 @@ pub spec fn packets_of(delivery: Delivery) -> [Packet] {
 
 pub spec fn in_bucket(packets: [Packet], bucket: Int) -> [Packet] {
   packets.filter(packet => packet.bucket() == bucket)
+}
+
+pub spec fn messages_for(history: [Delivery], worker: Int) -> [Message] {
+  history.filter(delivery => delivery.to == worker).map(delivery => delivery.message)
 }
 
 // Each load is the bytes that these packets have for its bucket.

@@ -129,6 +129,8 @@ pub fn send(
   edit spares: List<List<Packet>>,
   polls: Size,
 ) {
+  claim before Inboxes.offer(to, _, _, _) { to == worker }
+
   keep_trying(polls, will_sleep => Inboxes.offer(worker, edit messages, edit spares, will_sleep))
   if not messages.is_empty() { panic("nothing cancels the dispatcher") }
 }
@@ -140,6 +142,8 @@ pub fn receive(
   edit spares: List<List<Packet>>,
   polls: Size,
 ) {
+  claim before Inboxes.collect(from, _, _, _) { from == worker }
+
   keep_trying(polls, will_sleep => Inboxes.collect(worker, edit messages, edit spares, will_sleep))
 }
 
