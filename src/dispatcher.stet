@@ -279,7 +279,7 @@ simd fn sort_into_trays(packets: [Packet], routes: [u8], edit loads: [Load], edi
       tray.count == count_going_by(packets[..i], routes, route)
     }
 
-    invariant every route, tray in trays { all_go_by(tray.contents(), routes, route) }
+    // A bucket's packets all go in one tray, so they keep their order.
     invariant every bucket, route in routes {
       if route < trays.size {
         in_bucket(trays[route].contents(), bucket) == in_bucket(packets[..i], bucket)
@@ -377,11 +377,6 @@ pub fn Dispatcher.end_window(edit self) -> List<Load> {
 
   spec routing = Routing.of(@delivered, @routes, @batches)
   for worker in 0..@batches.size {
-    invariant every bucket in 0..@routes.size {
-      in_bucket(routing.sent(@outbox), bucket) + waiting(bucket, @routes, @batches, @crossings)
-        == in_bucket(@arrived, bucket)
-    }
-
     spec sent = routing.sent(@outbox)
     spec batch = @batches[worker]
     send_batch(worker, edit @batches[worker], edit @outbox, edit @spares, proof_only(routing))

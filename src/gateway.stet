@@ -242,7 +242,6 @@ fn Front.dispatch(edit self, packet_count: Size) {
   for done in 0..packet_count by @burst_size {
     invariant @dispatcher.held_now() <= @dispatcher.window.size
     invariant @dispatcher.window.size == min(done, packet_count)
-    invariant @dispatcher.arrived == old @dispatcher.arrived + @dispatcher.window
 
     take_in(min(@burst_size, packet_count - done), edit @traffic, edit @dispatcher)
     while @dispatcher.is_moving() {

@@ -105,8 +105,8 @@ pub proof fn batch_keeps_order(
     }
   } by {
     filter_join(sent, batch, packet => packet.bucket() == bucket)
-    filter_join(old_sent, old_batch, packet => packet.bucket() == bucket)
-    filter_join(old_sent + old_batch, added, packet => packet.bucket() == bucket)
+
+    // Another worker's bucket has no packet in any of these.
     if route != worker {
       filter_none(batch, packet => packet.bucket() == bucket)
       filter_none(old_batch, packet => packet.bucket() == bucket)

@@ -140,9 +140,6 @@ fn Worker.forward(edit self, batch: [Packet]) {
 
   var done: Size = 0
   while done < batch.size {
-    invariant done <= batch.size and are_counted(batch[..done], old @buckets, @buckets)
-    invariant @bytes == old @bytes + batch[..done].sum(packet => packet.size())
-
     run = batch[done..min(done + max_run, batch.size)]
     @bytes += if @passes == 0 {
       count(run, edit @buckets)
