@@ -69,6 +69,8 @@ fn run_threads(
   on_move: concurrent fn(Move),
   on_leave: concurrent fn(WorkerId, [Packet]),
 ) -> Ending {
+  claim before Inbox.new(capacity) { capacity == scenario.queue }
+
   with Inboxes = List.filled_by(scenario.workers, _ => Inbox.new(scenario.queue)),
       HandedBack = queue.Queue<Handover>.new(scenario.buckets),
       Finished = queue.Queue<Worker>.new(scenario.workers),
