@@ -152,6 +152,7 @@ fn run_front(scenario: Scenario, policy: Policy, polls: Size, on_move: fn(Move))
 
   claim before Front.run_window(_, _) { Inboxes.close never called }
   claim never uses Dispatcher.next_delivery except [Front.deliver]
+  claim never uses inbox.send except [Front.deliver]
 
   // At most one window's packets are ever held, even if all of those that are coming in are.
   claim before take_in(count, _, dispatcher) { dispatcher.held_now() + count <= scenario.window }
