@@ -73,22 +73,57 @@ inbox.stet. draws.stet makes the traffic's random choices, and payload.stet read
 do several at once, and plain.tests has the slow versions that they're compared with.
 
 ## What's proved
+Each part is proved by itself, for calls that return. That the parts fit together on threads is only
+tested. history.stet has the terms that the dispatcher's claims use.
+
+**Moves**
 - A proposed move is accepted exactly when its bucket isn't cooling off, and both workers would end
   up below the old owner's load. It reassigns that bucket alone, and never raises the highest load.
-  Measuring the loads, and carrying out just the accepted moves, are only tested.
-- A worker neither loses nor invents a byte as it counts packets, gives up a bucket or adopts one,
-  and a bucket's state leaves and arrives unchanged. That the bytes go to the right connection is
+  Over a whole run, no bucket moves twice within its cooling-off period.
+- The loads are the bytes that arrived in the window just ended, held or not. Each round begins with
+  no bucket crossing, and with every bucket at the worker that its load is counted for.
+- The dispatcher carries out just the accepted moves, once each and in order. Which moves a policy
+  proposes is only tested.
+
+**The dispatcher**
+- It sends each packet once, and each bucket's in arrival order, through trays, batches and holding.
+  At the end of a run, it has taken in as many packets as were asked for, and sent them all.
+- A packet or a marker only goes to a worker that began with its bucket or has been sent the state,
+  and has had no marker for it since. So the state goes ahead of the held packets.
+- It holds just the packets whose buckets are crossing, counts each once, and never holds more than
+  a window's worth.
+- Each worker's messages are handed to its own queue, in order. The loops that try again while a
+  queue is full or empty are only tested.
+
+**The queues**
+- A queue gives out messages in the order that it took them, and loses and repeats none, even once
+  it's closed. It takes as many as fit, and never has more than `--queue`, counting those that the
+  worker has collected behind its current one.
+- A thread is only marked as asleep while it has nothing to do, and never both of a queue's at once.
+  That it really wakes when the mark is cleared is only tested.
+
+**The workers**
+- Given a batch, a worker counts it and then passes it on, once and unchanged. It passes on nothing
+  else, provided that `leave` is only called through `pass_on`. That it's given its messages in the
+  order that they were collected is only tested.
+- Each packet adds to its own connection's bytes and packet count, and to no other's. It sets that
+  connection's next sequence number, and counts as out of order exactly when it didn't have the
+  expected one. All of that holds past 32 bits too. That every connection has a slot of its own is
   only tested.
-- No packet is in an unfinished batch while its bucket is crossing, or in one for the wrong worker.
-  A marker is listed for the old owner after everything else so far, and the state for the new owner
-  before the held packets. That no packet is lost on its way into a batch is only tested.
+- A bucket's state leaves and arrives unchanged, checksums included, and no copy stays behind. Its
+  way back to the dispatcher is only tested, and so are the checksums' values.
 
 ## What's tested, or checked as it runs
 - That packets leave once and in order from end to end, and that every run ends, are tested and not
   proved. Tests try generated turns of the dispatcher and the workers, and compare simulated threads
   with a plain version that has no queues. test/trace.py checks real threads from `--trace` alone.
+- Those simulated runs are made with and without payload work, and every connection's totals and
+  checksum have to be the plain version's, across moves. Real threads' checksums aren't compared.
+- A run's count of held packets has to be between the fewest and the most that its moves allow, on
+  simulated and real threads. The two are the same for windows of up to 64 packets.
 - Every run checks each packet's sequence number, and audits each connection's packets and bytes
-  against the traffic's own record.
+  against the traffic's own record. It panics if a packet or a marker reaches a worker that doesn't
+  have its bucket.
 - The policies' choices, the traffic and the payload checksums are compared with plain versions. The
-  queues and the report are tested.
+  audit, the imbalance and the report are tested.
 - slow/one_connection.sh sends over 2^32 packets on one connection. The gate doesn't run it.

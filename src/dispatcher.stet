@@ -64,12 +64,14 @@ pub type Dispatcher {
   pub readonly begun: ProofOnly<List<(BucketId, WorkerId)>> = proof_only([]),
 }
   claim @routes.size <= 65_536
-  claim every method except [accept, accept_part] { @arrived == old @arrived }
-  claim every method except [accept, accept_part, end_window] { @window == old @window }
-  claim every method except [begin_move] { @begun == old @begun }
   claim every method {
     @routes.size == old @routes.size and @batches.size == old @batches.size
   }
+
+  // Each history is only written where the thing that it records happens.
+  claim every method except [accept, accept_part] { @arrived == old @arrived }
+  claim every method except [accept, accept_part, end_window] { @window == old @window }
+  claim every method except [begin_move] { @begun == old @begun }
   claim every method except [next_delivery] { identical(@delivered, old @delivered) }
 
   // A packet or a marker is only sent to a worker that has been sent its bucket's state, or began
@@ -89,7 +91,7 @@ pub type Dispatcher {
     @held_count + held_in(@crossings) == old @held_count + held_in(old @crossings)
   }
 
-  // Only those moves change where a bucket's packets go.
+  // Only the moves that have begun change where a bucket's packets go.
   claim every bucket, route in @routes {
     owner_after(@begun, bucket, @batches.size)
       == if @crossings.get(bucket) is some(crossing) { crossing.to } else { route }
@@ -107,6 +109,7 @@ pub type Dispatcher {
   // that isn't its owner.
   claim every worker, batch in @batches { all_go_by(batch, @routes, worker) }
 
+  // Every bucket has an owner, or else is crossing.
   claim every bucket, route in @routes {
     route < @batches.size or (route == @batches.size and @crossings.has(bucket))
   }

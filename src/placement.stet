@@ -52,6 +52,7 @@ pub type Placement {
     }
   }
 
+  // No move is forgotten by the record that `may_move` reads.
   claim every move in @accepted {
     @moved_in_round.get(move.bucket) is some(some(latest)) and move.round <= latest
   }
