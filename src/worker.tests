@@ -1,4 +1,5 @@
 import random
+import sim
 import ./bucket { Usage }
 import ./packet { flow_of }
 import ./plain
@@ -26,6 +27,20 @@ test "a connection's totals and sequence carry on at its new worker" {
 
   expect first.bytes == 201 and second.bytes == 102
   expect first.handover_delays.is_empty() and second.handover_delays == [3ms]
+}
+
+// Takes bucket 0 from the worker and gives it back a millisecond later, again and again.
+fn Worker.hand_over(edit self, times: Int, start: MonotonicTime) {
+  for _ in 0..times {
+    @adopt(@release(Marker { bucket: 0, sent: start }), start + 1ms)
+  }
+}
+
+test "more handovers of the same length take no more memory" {
+  var worker = Worker.new(0, one_bucket, [1])
+  start = Clock.monotonic()
+  worker.hand_over(1, start)
+  expect sim.bytes_allocated(() => worker.hand_over(1000, start)) == 0
 }
 
 test "buckets start out dealt in turn" {
