@@ -1,3 +1,4 @@
+import sim
 import tasks
 import ./bucket { Usage }
 import ./packet { Connection }
@@ -177,4 +178,20 @@ test "the payload work is done, and a checksum carries on after its bucket moves
 test "batches that take a worker several runs to read give the plain checksums too" {
   scenario = Scenario { ..small, packets: 3000, window: 1000, workers: 2, batch: 600, work: 1 }
   expect expect_same_as_plain(scenario, :heaviest).moves >= 2
+}
+
+// The heap memory in all that the dispatcher and the workers still have when a run ends.
+fn memory_after(scenario: Scenario, policy: Policy) -> Int {
+  ending = run_threads(scenario, policy, 0, _ => {}, (_, _) => {})
+  var copies = List<Ending>()
+  sim.bytes_allocated(() => copies.push(ending))
+}
+
+// The spare lists come and go, by less than a kilobyte. Anything that's kept for each packet,
+// window or move would add several.
+test "a run that's ten times as long keeps no more memory" {
+  scenario = Scenario { ..small, traffic: each(Pattern.all), batch: 4, queue: 2 }
+  policy = each(Policy.all)
+  short = memory_after(Scenario { ..scenario, packets: 600 }, policy)
+  expect memory_after(Scenario { ..scenario, packets: 6000 }, policy) - short < 1024
 }
