@@ -45,7 +45,8 @@ load is even, the busiest connection sets the speed.
 It exits with 1 if an audit fails, 2 for a wrong option, 3 if the system refuses a thread, and 101
 if output is lost. It takes about 3 MB as it stands, and 32 bytes more for each connection, active
 or not. A busy gateway's traffic, `--packets 20000000 --connections 200000 --buckets 4096`, takes
-10 MB and about 4 s, or 1 s with `--work 0`.
+10 MB and about 4 s, or 1 s with `--work 0`. A longer run only adds a count for each handover delay
+that a worker hasn't seen before, to the microsecond.
 
 ## How a bucket moves
 After each window of packets, the balancer may move a few buckets from the busiest worker to the

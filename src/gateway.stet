@@ -7,6 +7,7 @@ import cores
 import queue
 import ./audit { Audit, audit }
 import ./balancer { Policy, rebalance }
+import ./delays { Delays }
 import ./dispatcher { Delivery, Dispatcher }
 import ./history { are_loads_of, messages_for }
 import ./imbalance { Imbalance }
@@ -39,7 +40,7 @@ pub data Outcome {
   held_count: Int,
 
   // There's one for each move.
-  handover_delays: List<Duration>,
+  handover_delays: Delays,
 
   // The bytes that each worker forwarded.
   worker_bytes: List<Int>,
@@ -91,12 +92,15 @@ fn run_threads(
 
 fn Ending.outcome(self, policy: Policy) -> Outcome {
   front = @front.value
+  var handover_delays = Delays.new()
+  for worker in @workers { handover_delays.add_all(worker.handover_delays) }
+
   Outcome {
     policy,
     elapsed: @elapsed,
     imbalance: front.imbalance,
     held_count: front.dispatcher.held_count,
-    handover_delays: @workers.flat_map(worker => worker.handover_delays),
+    handover_delays,
     worker_bytes: @workers.map(worker => worker.bytes),
     audit: audit(visit => front.traffic.each_record(visit), @workers),
   }

@@ -72,7 +72,7 @@ fn expect_same_as_plain(
   expect usages(ending.workers, connections) == plain.usages(arrived, scenario.work)
 
   outcome = ending.outcome(policy)
-  expect moves == plain_moves and outcome.handover_delays.size == moves.size
+  expect moves == plain_moves and outcome.handover_delays.count() == moves.size
   expect outcome.worker_bytes == worker_bytes
   expect outcome.audit == Audit { packets: arrived.size, bytes: worker_bytes.sum() }
   expect surely_held <= outcome.held_count <= holdable

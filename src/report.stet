@@ -1,6 +1,7 @@
 // Lays out the comparison of the policies.
 import unicode { Align }
 import ./audit { Audit }
+import ./delays { Delays }
 import ./gateway { Outcome }
 import ./scenario { Scenario }
 
@@ -30,11 +31,11 @@ fn comparison(outcomes: [Outcome]) -> Text {
   ]
 
   for outcome in outcomes {
-    delays = outcome.handover_delays.sorted()
+    delays = outcome.handover_delays
     rows.push([
       outcome.policy.title,
       outcome.imbalance.overall().to_fixed(2),
-      delays.size.with_commas(),
+      delays.count().with_commas(),
       outcome.held_count.with_commas(),
       delay_cell(delays, 50),
       delay_cell(delays, 99),
@@ -47,10 +48,9 @@ fn comparison(outcomes: [Outcome]) -> Text {
   unicode.format_table(rows, [Align.left, :right, :right, :right, :right, :right, :right, :right])
 }
 
-// Shows the shortest delay that at least this percentage of the moves were within.
-fn delay_cell(sorted_delays: [Duration], percent: Int) -> Text {
-  if sorted_delays.is_empty() { return "-" }
-  "{sorted_delays[(sorted_delays.size * percent).ceil_div(100) - 1].micros().with_commas()} µs"
+fn delay_cell(delays: Delays, percent: Int) -> Text {
+  delay = delays.percentile(percent) else return "-"
+  "{delay.micros().with_commas()} µs"
 }
 
 fn speed_cell(outcome: Outcome) -> Text {

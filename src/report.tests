@@ -6,13 +6,19 @@ fn imbalance_of(windows: [[Int; 2]]) -> Imbalance {
   imbalance
 }
 
+fn delays_of(lengths: [Duration]) -> Delays {
+  var found = Delays.new()
+  for length in lengths { found.add(length) }
+  found
+}
+
 test "the whole report" {
   fixed = Outcome {
     policy: :fixed,
     elapsed: 2ms,
     imbalance: imbalance_of([[100, 0], [80, 20], [90, 10]]),
     held_count: 0,
-    handover_delays: [],
+    handover_delays: Delays.new(),
     worker_bytes: [270, 30],
     audit: Audit { packets: 5000, bytes: 300_000 },
   }
@@ -22,7 +28,7 @@ test "the whole report" {
     elapsed: 1ms,
     imbalance: imbalance_of([[100, 0], [40, 60], [50, 50]]),
     held_count: 1234,
-    handover_delays: [30us, 2ms, 10us],
+    handover_delays: delays_of([30us, 2ms, 10us]),
     worker_bytes: [190, 110],
     audit: Audit { packets: 5000, bytes: 299_999, out_of_order: 2, wrong_totals: 1 },
   }
@@ -47,9 +53,9 @@ test "the whole report" {
 }
 
 test "percentiles are delays that really happened" {
-  delays = List.filled_by(200, i => (i + 1) * 1us)
+  delays = delays_of(List.filled_by(200, i => (i + 1) * 1us))
   expect [50, 99, 100].map(percent => delay_cell(delays, percent)) == ["100 µs", "198 µs", "200 µs"]
-  expect delay_cell([7us], 50) == "7 µs"
+  expect delay_cell(delays_of([7us]), 50) == "7 µs"
 }
 
 test shares_cell {

@@ -1,5 +1,6 @@
 // A worker keeps the state of the buckets that it owns, and acts on its messages in order.
 import ./bucket { Bucket, Totals, no_totals }
+import ./delays { Delays }
 import ./packet { BucketId, Flow, Packet, WorkerId, bucket_of, first_owner, slot_of }
 import ./payload { Reader, max_run, mix }
 import ./scenario { Scenario }
@@ -24,7 +25,7 @@ pub type Worker {
   pub readonly bytes: Int = 0,
 
   // How long each bucket that it adopted took to get here.
-  pub readonly handover_delays: List<Duration> = [],
+  pub readonly handover_delays: Delays = Delays.new(),
 }
 
 // `bucket_sizes` has the number of connections in each bucket.
@@ -224,5 +225,5 @@ fn Worker.adopt(edit self, take handover: Handover, now: MonotonicTime) {
   Handover { marker, state } = take handover
   if @buckets[marker.bucket] is not none { panic("a worker was sent a bucket that it has") }
   @buckets[marker.bucket] = state
-  @handover_delays.push(now - marker.sent)
+  @handover_delays.add(now - marker.sent)
 }

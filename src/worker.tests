@@ -26,7 +26,8 @@ test "a connection's totals and sequence carry on at its new worker" {
     and bucket.usage_of(0) is Usage { packets: 3, bytes: 303, out_of_order: 0, .. }
 
   expect first.bytes == 201 and second.bytes == 102
-  expect first.handover_delays.is_empty() and second.handover_delays == [3ms]
+  expect first.handover_delays.count() == 0 and second.handover_delays.count() == 1
+  expect second.handover_delays.percentile(100) == 3ms
 }
 
 // Takes bucket 0 from the worker and gives it back a millisecond later, again and again.
