@@ -195,3 +195,14 @@ test "a run that's ten times as long keeps no more memory" {
   short = memory_after(Scenario { ..scenario, packets: 600 }, policy)
   expect memory_after(Scenario { ..scenario, packets: 6000 }, policy) - short < 1024
 }
+
+test "a whole run's audit fails if a packet never reached its worker, or came out of order" {
+  var ending = run_threads(small, :heaviest, 0, _ => {}, (_, _) => {}), lost = List<Packet>()
+  ending.front.value.traffic.send(1, packets => lost.extend(packets))
+  expect ending.outcome(:heaviest).audit is Audit { out_of_order: 0, wrong_totals: 1, .. }
+
+  early = Packet.new(lost[0].flow(), u16(lost[0].size()), lost[0].sequence + 1)
+  owner = ending.front.value.placement.owners[early.bucket()]
+  _ = ending.workers[owner].handle(:packets([early]), Clock.monotonic(), _ => {})
+  expect ending.outcome(:heaviest).audit is Audit { out_of_order: 1, wrong_totals: 0, .. }
+}

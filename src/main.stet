@@ -36,6 +36,15 @@ fn run(options: Options, policy: Policy) -> Outcome {
 }
 
 fn main() -> u8 {
+  // Unless an option or a thread is refused, it reports, and exits with 1 just if any audit failed.
+  claim if cli.read never failed _ and run never failed _ {
+    report called
+      and (result == 0 or result == 1)
+      and (result == 0) == every run(_, _) returned outcome {
+        outcome.audit.out_of_order == 0 and outcome.audit.wrong_totals == 0
+      }
+  }
+
   options = cli.read<Options>("flowmove") catch e { return cli.report(e) }
   var outcomes = List<Outcome>()
   for policy in Policy.all {
