@@ -206,3 +206,33 @@ test "a whole run's audit fails if a packet never reached its worker, or came ou
   _ = ending.workers[owner].handle(:packets([early]), Clock.monotonic(), _ => {})
   expect ending.outcome(:heaviest).audit is Audit { out_of_order: 1, wrong_totals: 0, .. }
 }
+
+// On the simulated clock, a packet takes its worker a second, and nothing else takes any time.
+test "a run's handover delays and its duration are what the workers' backlogs make them" {
+  scenario = Scenario { ..small, seed: each(1..4), batch: 1, queue: 99, moves: 1 }
+  var model = plain.Balancer.new(scenario), move: Move? = none, expected = Delays.new()
+  var now = 0s, busy_until = List.filled(scenario.workers, 0s)
+  for window in plain.arrivals(scenario).chunks(scenario.window) {
+    var loads = List.filled(scenario.buckets, 0), held = 0
+    marker_reached = if move is some(own) { max(now, busy_until[own.from]) } else { now }
+    for packet in window {
+      bucket = packet.connection.bucket(scenario.buckets)
+      loads[bucket] += packet.size
+      edit until = busy_until[model.owners[bucket]]
+      if move?.bucket == bucket { held += 1 } else { until = max(now, until) + 1s }
+    }
+
+    if move is some(own) {
+      adopted = max(marker_reached, busy_until[own.to])
+      expected.add(adopted - now)
+      busy_until[own.to] = adopted + held * 1s
+    }
+
+    now = marker_reached
+    move = model.rebalance(:heaviest, loads).first()
+  }
+
+  outcome = run(scenario, :heaviest, 0, _ => {}, (_, _) => { _ = tasks.sleep(1s) })
+  expect outcome.handover_delays == expected and expected.count() >= 3
+  expect outcome.elapsed == busy_until.max()
+}
