@@ -168,6 +168,12 @@ fn run_front(scenario: Scenario, policy: Policy, polls: Size, on_move: fn(Move))
     Front.run_window.calls.size == Front.begin_moves.calls.size + 1
   }
 
+  // The cooling-off period is the one that was asked for, and no round comes early to shorten it.
+  claim if succeeds { result.placement.cooldown == scenario.cooldown }
+  claim before Front.begin_moves(front, _, _, _) {
+    front.dispatcher.arrived.size == front.placement.round * scenario.window
+  }
+
   traffic = Traffic.new(scenario)
   for id in 0..scenario.workers {
     worker = Worker.new(id, scenario, traffic.bucket_sizes)
@@ -189,6 +195,7 @@ fn run_front(scenario: Scenario, policy: Policy, polls: Size, on_move: fn(Move))
   loop {
     invariant front.dispatcher.held_now() == 0
     invariant front.dispatcher.arrived.size + remaining == scenario.packets
+    invariant front.dispatcher.arrived.size == front.placement.round * scenario.window
 
     packet_count = min(remaining, scenario.window)
     front.run_window(packet_count)

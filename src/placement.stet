@@ -30,7 +30,7 @@ pub type Placement {
   pub readonly round: Size = 0,
 
   // How many more rounds a bucket stays put for, after the one in which it moved.
-  cooldown: Size,
+  pub readonly cooldown: Size,
 
   // Every move that `try_move` has accepted.
   pub readonly accepted: ProofOnly<List<Move>> = proof_only([]),
