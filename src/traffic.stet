@@ -2,7 +2,7 @@
 import random
 import ./draws { Draw, Odds, block_size, busy_slot_of, busy_slots, sender_of, size_of }
 import ./packet { Connection, Flow, Packet, WorkerId }
-import ./packet { bucket_of, first_owner, flow_bits, flow_of, min_packet_size }
+import ./packet { bucket_of, first_owner, flow_bits, flow_of, min_packet_size, slot_of }
 import ./scenario { Scenario }
 
 const first_subscriber: u32 = 0x6440_0000  // 100.64.0.0, the block that's kept for providers
@@ -54,13 +54,26 @@ pub type Traffic {
 }
 
 pub fn Traffic.new(scenario: Scenario) -> Traffic {
+  // No two connections are given the same slot, where each would be charged for the other's bytes.
+  claim result.senders.size == scenario.connections
+  claim every j, later in result.senders {
+    every i in 0..j { result.senders[i].flow() != later.flow() }
+  }
+
   var rng = random.new(scenario.seed), bucket_sizes = List<Size>.filled(scenario.buckets, 0)
-  senders = List.filled_by(scenario.connections, i => {
+  var senders = List<Sender>()
+  senders.reserve(scenario.connections)
+  for i in 0..scenario.connections {
+    invariant every sender in senders {
+      bucket_of(sender.flow()) < bucket_sizes.size
+        and slot_of(sender.flow()) < bucket_sizes[bucket_of(sender.flow())]
+    }
+
     bucket = make_up_connection(i, edit rng).bucket(scenario.buckets)
     slot = bucket_sizes[bucket]
     bucket_sizes[bucket] += 1
-    Sender { word: flow_of(bucket, slot) }
-  })
+    senders.push(Sender { word: flow_of(bucket, slot) })
+  }
 
   odds = Odds {
     busy_below: u16(scenario.traffic.busy_percent * 0x4000 / 100),
