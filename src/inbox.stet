@@ -158,6 +158,10 @@ fn keep_trying(polls: Size, attempt: fn(Bool) -> Notify?) {
   }
 
   while attempt(true) is some(notify) {
-    if notify.wait() is not :woke { return }
+    match notify.wait() {
+      :woke => {}
+      :canceled => return
+      :timed_out | :malformed => panic("only a wake or a cancel ends a wait for a queue")
+    }
   }
 }
