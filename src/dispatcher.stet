@@ -278,6 +278,7 @@ simd fn sort_into_trays(packets: [Packet], routes: [u8], edit loads: [Load], edi
   }
 
   for i, packet in packets {
+    // Each tray has just its own route's packets so far, which gives the count of held ones.
     invariant every route, tray in trays {
       tray.count == count_going_by(packets[..i], routes, route)
     }
