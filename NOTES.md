@@ -25,9 +25,11 @@
 - A full queue makes the dispatcher wait. No packet is ever dropped.
 - A bucket that moves in round r may next move in round r + cooldown + 1. One that has never moved
   may move in the first round.
-- A round's handovers finish before the next round's begin, so at most one window's packets are held.
+- A round's states are all sent to their new owners before the next round's moves begin, so at most
+  one window's packets are held. A state may still be in a queue then, so delays can overlap.
 - A round ends once the busiest worker has no bucket that may move. Ties go to the lowest number.
 - Nothing moves after the last window.
+- A tenth of a shifting run is rounded up, so one of 81 packets or fewer may have under ten phases.
 - A batch that isn't full is sent when the window ends, before a marker, and after held packets.
 - Imbalance is measured in each window before that round's moves, and windows count by their bytes.
 - Speed leaves out making up the connections, and the audit.

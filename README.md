@@ -42,17 +42,22 @@ load is even, the busiest connection sets the speed.
     tmp/main --policy patient --work 0             # no payload work: about 70 million packets/s
     tmp/main --policy best-fit --packets 20 --window 10 --trace   # every move and packet
 
-It exits with 1 if an audit fails, 2 for a wrong option, 3 if the system refuses a thread, and 101
-if output is lost. It takes about 3 MB as it stands, and 32 bytes more for each connection, active
-or not. A busy gateway's traffic, `--packets 20000000 --connections 200000 --buckets 4096`, takes
-10 MB and about 4 s, or 1 s with `--work 0`. A longer run only adds a count for each handover delay
-that a worker hasn't seen before, to the microsecond.
+It exits with 1 if an audit fails, 2 for a wrong option, 3 if the system refuses a thread, 101 if
+output is lost, and 141 if its output's pipe is closed.
+
+It takes about 3 MB as it stands, and 32 bytes more for each connection, active or not. A busy
+gateway's traffic, `--packets 20000000 --connections 200000 --buckets 4096`, takes 10 MB and about
+4 s, or 1 s with `--work 0`. A longer run only adds a count for each handover delay that a worker
+hasn't seen before, to the microsecond. Some settings cost far more:
+- Each worker takes 32 bytes for every bucket, so 255 workers and 65,536 buckets take 555 MB.
+- Each round goes through every bucket, so `--window 10 --buckets 65536` is over 100 times slower.
 
 ## How a bucket moves
 After each window of packets, the balancer may move a few buckets from the busiest worker to the
 idlest. The dispatcher sends a marker through the old owner's queue, and holds the bucket's new
 packets. At the marker, the old owner hands back the state. The new owner is sent that, and then the
-held packets. The *handover delay* runs from sending the marker until the new owner has the state.
+held packets. The *handover delay* runs from the start of the move until the new owner has the
+state, so it includes any wait for room in a queue.
 
 | Policy | Of the buckets that may move, it takes |
 |-|-|
@@ -80,9 +85,11 @@ tested. history.stet has the terms that the dispatcher's claims use.
 **Moves**
 - A proposed move is accepted exactly when its bucket isn't cooling off, and both workers would end
   up below the old owner's load. It reassigns that bucket alone, and never raises the highest load.
-  Over a whole run, no bucket moves twice within its cooling-off period.
-- The loads are the bytes that arrived in the window just ended, held or not. Each round begins with
-  no bucket crossing, and with every bucket at the worker that its load is counted for.
+- Over a whole run, no bucket moves twice within its cooling-off period. That's `--cooldown` rounds,
+  and each round comes after exactly `--window` packets.
+- The loads are the bytes that arrived in the window just ended, held or not. Before a round's
+  moves, every bucket has been sent to the worker that its load is counted for, though its state may
+  still be in that worker's queue.
 - The dispatcher carries out just the accepted moves, once each and in order. Which moves a policy
   proposes is only tested.
 
@@ -109,10 +116,14 @@ tested. history.stet has the terms that the dispatcher's claims use.
   order that they were collected is only tested.
 - Each packet adds to its own connection's bytes and packet count, and to no other's. It sets that
   connection's next sequence number, and counts as out of order exactly when it didn't have the
-  expected one. All of that holds past 32 bits too. That every connection has a slot of its own is
-  only tested.
+  expected one. All of that holds past 32 bits too.
+- Every connection is given a slot of its own. That its packets name that slot is only tested.
 - A bucket's state leaves and arrives unchanged, checksums included, and no copy stays behind. Its
   way back to the dispatcher is only tested, and so are the checksums' values.
+
+**The command**
+- Unless an option or a thread is refused or output is lost, it exits with 1 if any policy's audit
+  found a wrong total or a packet out of order, and otherwise with 0. Finding them is only tested.
 
 ## What's tested, or checked as it runs
 - That packets leave once and in order from end to end, and that every run ends, are tested and not
@@ -122,6 +133,8 @@ tested. history.stet has the terms that the dispatcher's claims use.
   checksum have to be the plain version's, across moves. Real threads' checksums aren't compared.
 - A run's count of held packets has to be between the fewest and the most that its moves allow, on
   simulated and real threads. The two are the same for windows of up to 64 packets.
+- A whole run's handover delays and duration have to be a model's, on a simulated clock.
+- A simulated run that's ten times as long has to end with no more memory, give or take a kilobyte.
 - Every run checks each packet's sequence number, and audits each connection's packets and bytes
   against the traffic's own record. It panics if a packet or a marker reaches a worker that doesn't
   have its bucket.

@@ -277,8 +277,8 @@ fn take_in(count: Size, edit traffic: Traffic, edit dispatcher: Dispatcher) {
   traffic.send(count, packets => dispatcher.accept(packets))
 }
 
-// One round's moves finish before the next round's begin. That limits the held packets to one
-// window, and lets the balancer's choices ignore how fast the threads happen to be.
+// One round's states are sent on before the next round's moves begin. That limits the held packets
+// to one window, and lets the balancer's choices ignore how fast the threads happen to be.
 fn Front.finish_all_moves(edit self) {
   proved require @dispatcher.has_no_batches()
   claim not @dispatcher.is_moving()
