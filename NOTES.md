@@ -1,27 +1,27 @@
 # Notes
 
 ## Open questions about the spec
-- **"Without making the other worse than it was": than who was?** Any bucket worth moving raises the
-  receiver's own load, so that reading would forbid every move. It's read as "than the busier worker
-  was". A tie is refused too, since the two workers would only trade places.
-- **What is "measured load"?** It's taken to be the bytes that arrived for a worker's buckets in the
-  last window of packets, and not CPU time. A worker's effort grows with bytes, and a count gives
-  every policy the same evidence on every machine.
-- **How long is the cooling-off period?** It's an option, counted in balancing rounds and not in
-  seconds, since the traffic has no clock of its own.
+- **Does a `usage` line's `connections` include a made-up connection that sent nothing?** It's taken
+  not to, since the line has "what the workers counted", and no worker has seen that connection.
 
 ## Rules that must always hold
-1. The packets of one connection leave in the order that they arrived.
+1. The packets of one connection, in both directions together, leave in the order that they arrived.
+   In a replay, that's the capture's order.
 2. Every packet leaves exactly once, and each connection's byte total is exact, however often its
    bucket moves.
 3. A bucket moves only if that lowers the busier worker's measured load, and leaves the other worker
-   below where the busier one was. So a move never raises the highest load.
+   below where the busier one was. So a move never raises the highest load, and a tie is refused.
 4. A bucket never moves during its cooling-off period.
 5. A run always ends: no size of queue or batch makes the threads wait for each other forever.
-6. Policies are compared fairly. The same options give each the same packets, and give the same
-   moves on every run.
+6. Policies are compared fairly. The same options give each the same packets, even from a pipe, and
+   give the same moves and `--usage` lines on every run.
+7. Every byte of a capture is charged exactly once, to the right subscriber or to `other`, whatever
+   the policy and however often buckets move.
 
 ## Other rules
+- A worker's measured load is the bytes that arrived for its buckets in the last window of packets,
+  and not CPU time.
+- The cooling-off period is `--cooldown`, counted in balancing rounds and not in seconds.
 - A full queue makes the dispatcher wait. No packet is ever dropped.
 - A bucket that moves in round r may next move in round r + cooldown + 1. One that has never moved
   may move in the first round.
@@ -32,7 +32,11 @@
 - A tenth of a shifting run is rounded up, so one of 81 packets or fewer may have under ten phases.
 - A batch that isn't full is sent when the window ends, before a marker, and after held packets.
 - Imbalance is measured in each window before that round's moves, and windows count by their bytes.
-- Speed leaves out making up the connections, and the audit.
+- Speed leaves out making up the connections or reading the capture, the audit, and adding up usage.
 - Policies are reported once each and in a fixed order, however `--policy` lists them.
-- A trace comes before the report. A `move` line is printed as the move begins, so the old owner's
-  last packets may follow it.
+- Every policy's trace comes before the report, or the first `usage` line. A `move` line is printed
+  as the move begins, so the old owner's last packets may follow it.
+- A capture's comment may be indented, and may hold any bytes. One can't follow a packet's fields.
+- Outside a comment, a byte-order mark or a CR that no LF follows makes a bad line.
+- A block needs its `/N`, which has no sign or leading zero either.
+- Options are checked before a capture is read, and reading stops at the first thing that's wrong.
