@@ -4,7 +4,7 @@
 // generator, xoshiro256**, can leap ahead. So a block of draws is cut into stretches, each is given
 // the state that one generator would have there, and all of them are made at once, in vector lanes.
 import random { Rng }
-import ./packet { PacketSize, max_packet_size, min_packet_size }
+import ./packet { PacketSize }
 
 pub const busy_slots = 1024
 
@@ -12,11 +12,14 @@ const lane_count = 8
 const stretch_size = 1024
 pub const block_size = lane_count * stretch_size
 
+const acknowledgment_size = 64
+const full_size = 1500
+
 // Three packets in eight are acknowledgments, one is of middling size, and four are full.
 const sizes: List<PacketSize> = List.filled_by(256, i => match i {
-  0..=95 => u16(min_packet_size + i / 4)
+  0..=95 => u16(acknowledgment_size + i / 4)
   96..=127 => u16(200 + (i - 96) * 37)
-  else => u16(max_packet_size)
+  else => u16(full_size)
 })
 
 // The choices for one packet, which are packed so that they can be made in a vector. The top 32

@@ -5,8 +5,8 @@ pub type WorkerId = Int where 0 <= it < 255
 pub type BucketCount = Int where 1 <= it <= 65_536
 pub type BucketId = Int where 0 <= it < 65_536
 
-pub const min_packet_size = 64
-pub const max_packet_size = 1500
+pub const min_packet_size = 20
+pub const max_packet_size = 65_535
 
 pub type PacketSize = u16 where min_packet_size <= it <= max_packet_size
 

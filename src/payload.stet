@@ -6,9 +6,12 @@
 // connection, and a few chains are read side by side, each in its own *lane*.
 import ./packet { Flow, Packet, flow_bits }
 
-// Every packet's payload is the start of this. It repeats every 256 words, so that a lane can begin
-// a packet at any time, and still share the loop's counter.
+// Every packet's payload begins like this, and repeats every 256 words, so that a lane can begin a
+// packet at any time, and still share the loop's counter.
 const payload: List<u64> = List.filled_by(3 * 256, i => u64(i % 256 + 1) *% 0x9e37_79b9_7f4a_7c15)
+
+// The most words that are mixed in one go. A longer payload is read in several stretches.
+const max_stretch = 255
 
 // Mixing a word takes five cycles. A fifth lane would fit in those, but measured slower.
 const max_lanes = 4
@@ -149,6 +152,11 @@ inline fn Reader.read_lanes(
     if width > 1 { soonest = min(soonest, lanes.ends[1]) }
     if width > 2 {
       soonest = min(soonest, min(lanes.ends[2], lanes.ends[width - 1]))
+    }
+
+    while (soonest >> 3) - now > max_stretch {
+      lanes.mix_words(width, u8.wrap(now), max_stretch)
+      now += max_stretch
     }
 
     lanes.mix_words(width, u8.wrap(now), u8((soonest >> 3) - now))

@@ -67,11 +67,11 @@ fn busy_slots(
   List.filled_by(1024, _ => chosen[rng.weighted(weights) else panic("one was chosen")])
 }
 
-// Returns a connection's checksum after one more packet.
+// Returns a connection's checksum after one more packet. A payload repeats every 256 words.
 pub fn checksum(previous: u64, sequence: Int, size: Int, passes: Int) -> u64 {
   var words: List<u64> = [u64(sequence)], sum = previous
   for _ in 0..passes {
-    for i in 1..=size.ceil_div(8) { words.push(u64(i) *% 0x9e37_79b9_7f4a_7c15) }
+    for i in 0..size.ceil_div(8) { words.push(u64(i % 256 + 1) *% 0x9e37_79b9_7f4a_7c15) }
   }
 
   for word in words {

@@ -61,14 +61,22 @@ test "the checksum depends on the order and on the passes" {
 }
 
 // Sends two batches, in which the first connections are the busiest.
-fn expect_plain_checksums(seed: Int, connections: Int, batch_size: Int, work: u8) {
+fn expect_plain_checksums(
+  seed: Int,
+  connections: Int,
+  batch_size: Int,
+  work: u8,
+  smallest: Int = 64,
+  largest: Int = 1500,
+) {
   var rng = random.new(seed), model = Map<Flow, (Int, u64)>()
   var worker = Worker.new(0, Scenario { workers: 1, buckets: 3, work }, [connections; 3])
   for _ in 0..2 {
     worker.forward(List.filled_by(batch_size, _ => {
       connection = rng.below(rng.between(1, connections))
       flow = flow_of(connection % 3, connection)
-      size = rng.choice([64, 65, 1500, rng.between(64, 1500)]) else panic("there are four")
+      size = rng.choice([smallest, smallest + 1, largest, rng.between(smallest, largest)])
+        else panic("there are four")
       (sequence, checksum) = model.get(flow) else (0, 0)
       model[flow] = (sequence + 1, plain.checksum(checksum, sequence, size, work))
       Packet.new(flow, u16(size), sequence)
@@ -88,4 +96,10 @@ test "the checksums are the plain ones" (seed: Int, connections: Some, size: Som
 test "the checksums are the plain ones in long batches, and with many passes" {
   expect_plain_checksums(1, each(1, 5, 3000), each(max_run, max_run + 1), 1)
   expect_plain_checksums(1, 3, 4, 255)
+}
+
+// A stretch is 2,040 bytes.
+test "every word of a payload is read, from the smallest packet to the largest" {
+  largest = each(21, 2040, 2041, 2049, 4081, 9000, 65_535)
+  expect_plain_checksums(1, each(1, 2, 9), 12, each(1, 2), smallest: 20, largest: largest)
 }
