@@ -1,4 +1,5 @@
 // Prints each move and each packet that leaves, so that a run can be checked from outside.
+import ./address { dotted }
 import ./balancer { Policy }
 import ./packet { Connection, Packet, WorkerId }
 import ./placement { Move }
@@ -36,10 +37,7 @@ pub fn leave_lines(
   lines
 }
 
-fn endpoint(address: u32, port: u16) -> Text {
-  [a, b, c, d] = address.be_bytes()
-  "{a}.{b}.{c}.{d}:{port}"
-}
+fn endpoint(address: u32, port: u16) -> Text { "{dotted(address)}:{port}" }
 
 test endpoint {
   0x6440_01ff, 49_152 => "100.64.1.255:49152"
