@@ -5,8 +5,10 @@ import ./packet { BucketCount, WorkerCount }
 // The byte total of the longest run still fits in an Int.
 pub type PacketCount = Int where 1 <= it <= 1_000_000_000_000_000
 
-// Subscribers have four connections each, and an address in 100.64.0.0/10.
-pub type ConnectionCount = Int where 1 <= it <= 1 << 24
+// Made-up subscribers have four connections each, and an address in 100.64.0.0/10.
+pub const max_connections = 1 << 24
+
+pub type ConnectionCount = Int where 1 <= it <= max_connections
 
 pub type Positive = Int where it >= 1
 

@@ -1,0 +1,83 @@
+// A gateway's own traffic. It's read whole before any policy runs, so that a bad line stops them
+// all, and each gets the same packets even from a pipe.
+import io
+import ./address { Endpoint, lower_first }
+import ./capture_line { Line, Mistake, parse_line }
+import ./packet { BucketCount, Connection, PacketSize, flow_of }
+import ./scenario { ConnectionCount, max_connections }
+import ./subscribers { Block, connection_between }
+import ./traffic { Sent }
+
+// There's one for every packet, so it's kept to 8 bytes. `sender` is a position in the records.
+pub data Arrival { sender: u32, size: PacketSize }
+
+pub type Capture {
+  pub readonly arrivals: List<Arrival> = [],
+
+  // What each connection sends, by its ends, the lower first. It's added up as the lines are read,
+  // so the audit doesn't rely on the replay.
+  pub readonly records: Map<(Endpoint, Endpoint), Sent> = Map(),
+
+  // The connection in each slot of each bucket.
+  pub readonly connections_by_bucket: List<List<Connection>>,
+}
+
+pub type BadCapture = bad_line(number: Int, Mistake) | no_packets | too_many_connections(limit: Int)
+
+pub BadCapture is Shown {
+  fn text(self) -> LogLine {
+    match self {
+      :bad_line(number, mistake) => "line {number}: {mistake.message}"
+      :no_packets => "the capture has no packets"
+      :too_many_connections(limit) => "the capture has over {limit} connections"
+    }
+  }
+}
+
+pub fn Capture.new(bucket_count: BucketCount) -> Capture {
+  Capture { connections_by_bucket: List.filled(bucket_count, List<Connection>()) }
+}
+
+pub fn Capture.add(
+  edit self,
+  line: Line,
+  blocks: [Block],
+  limit: ConnectionCount = max_connections,
+) {
+  ends = lower_first(line.source, line.destination)
+  sender = @records.position(ends) else @records.size
+  if sender == @records.size {
+    if sender >= limit { fail BadCapture.too_many_connections(limit) }
+    connection = connection_between(line.source, line.destination, blocks)
+    bucket = connection.bucket(@connections_by_bucket.size)
+    flow = flow_of(bucket, @connections_by_bucket[bucket].size)
+    @connections_by_bucket[bucket].push(connection)
+    @records[ends] = Sent { flow, packets: 0, bytes: 0 }
+  }
+
+  edit sent = @records.value_at(sender)
+  sent.packets += 1
+  sent.bytes += line.size
+  @arrivals.push(Arrival { sender: u32(sender), size: line.size })
+}
+
+pub fn read_capture(take input: io.Reader, bucket_count: BucketCount, blocks: [Block]) -> Capture {
+  var capture = Capture.new(bucket_count), number = 0
+  while next_line(edit input) is some(text) {
+    number += 1
+    parsed = parse_line(text) catch mistake { fail BadCapture.bad_line(number, mistake) }
+    if parsed is some(line) { capture.add(line, blocks) }
+  }
+
+  if capture.arrivals.is_empty() { fail BadCapture.no_packets }
+  capture
+}
+
+// Only an LF or a CRLF is dropped. The reader's own lines would lose a byte-order mark too.
+fn next_line(edit input: io.Reader) -> List<u8>? {
+  start = input.position()
+  var text = try input.read_until('\n')
+  has_lf = input.position() > start + text.size
+  if has_lf and text.ends_with("\r") { text.truncate(text.size - 1) }
+  text
+}
