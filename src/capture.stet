@@ -4,7 +4,7 @@ import io
 import ./address { Endpoint, lower_first }
 import ./capture_line { Line, Mistake, parse_line }
 import ./packet { BucketCount, Connection, PacketSize, flow_of }
-import ./scenario { ConnectionCount, max_connections }
+import ./scenario { ConnectionCount, Scenario, max_connections }
 import ./subscribers { Block, connection_between }
 import ./traffic { Sent }
 
@@ -59,6 +59,16 @@ pub fn Capture.add(
   sent.packets += 1
   sent.bytes += line.size
   @arrivals.push(Arrival { sender: u32(sender), size: line.size })
+}
+
+// Returns these settings with the counts that the capture decides.
+pub fn Capture.scenario(self, settings: Scenario) -> Scenario {
+  Scenario {
+    ..settings,
+    packets: @arrivals.size,
+    connections: @records.size,
+    buckets: @connections_by_bucket.size,
+  }
 }
 
 pub fn read_capture(take input: io.Reader, bucket_count: BucketCount, blocks: [Block]) -> Capture {

@@ -7,6 +7,7 @@ import cores
 import queue
 import ./audit { Audit, audit }
 import ./balancer { Policy, rebalance }
+import ./capture { Capture }
 import ./delays { Delays }
 import ./dispatcher { Delivery, Dispatcher }
 import ./history { are_loads_of, messages_for }
@@ -15,7 +16,7 @@ import ./inbox { Inbox, Inboxes }
 import ./packet { Packet, WorkerId }
 import ./placement { Move, Placement, changes_in }
 import ./scenario { Positive, Scenario }
-import ./traffic { Traffic }
+import ./source { Source }
 import ./worker { Handover, Message, Worker }
 
 // How many packets the dispatcher takes in before it looks at the queues again. It's half of what a
@@ -49,15 +50,17 @@ pub data Outcome {
 
 pub data ThreadRefused { worker: WorkerId }
 
-// Calls `on_move` as each move begins, and `on_leave` on a worker's thread as each batch leaves.
+// Replays the capture, or makes up traffic if there's none. Calls `on_move` as each move begins,
+// and `on_leave` on a worker's thread as each batch leaves.
 pub fn run(
   scenario: Scenario,
+  capture: Frozen<Capture>?,
   policy: Policy,
   polls: Size,
   on_move: concurrent fn(Move),
   on_leave: concurrent fn(WorkerId, [Packet]),
 ) -> Outcome {
-  run_threads(scenario, policy, polls, on_move, on_leave).outcome(policy)
+  run_threads(scenario, capture, policy, polls, on_move, on_leave).outcome(policy)
 }
 
 // What the threads leave behind. The workers are in the order of their numbers.
@@ -65,6 +68,7 @@ type Ending { front: Box<Front>, workers: List<Worker>, elapsed: Duration }
 
 fn run_threads(
   scenario: Scenario,
+  capture: Frozen<Capture>?,
   policy: Policy,
   polls: Size,
   on_move: concurrent fn(Move),
@@ -79,7 +83,7 @@ fn run_threads(
     // The result is boxed, because with_threads makes room for one for each possible thread.
     front = cores.with_threads(
       Threads,
-      () => Box.of(run_front(scenario, policy, polls, on_move)),
+      () => Box.of(run_front(scenario, capture, policy, polls, on_move)),
       worker => run_worker(worker, polls, on_leave),
     )
 
@@ -102,7 +106,7 @@ fn Ending.outcome(self, policy: Policy) -> Outcome {
     held_count: front.dispatcher.held_count,
     handover_delays,
     worker_bytes: @workers.map(worker => worker.bytes),
-    audit: audit(visit => front.traffic.each_record(visit), @workers),
+    audit: audit(visit => front.source.each_record(visit), @workers),
   }
 }
 
@@ -131,7 +135,7 @@ fn run_worker(take worker: Worker, polls: Size, on_leave: fn(WorkerId, [Packet])
 
 // All that's on the dispatcher's thread.
 type Front {
-  traffic: Traffic,
+  source: Source,
   dispatcher: Dispatcher,
   placement: Placement,
   imbalance: Imbalance,
@@ -148,7 +152,13 @@ type Front {
   claim @dispatcher.worker_count() == @placement.worker_loads.size
   claim every messages in @outgoing { messages.is_empty() }
 
-fn run_front(scenario: Scenario, policy: Policy, polls: Size, on_move: fn(Move)) -> Front {
+fn run_front(
+  scenario: Scenario,
+  capture: Frozen<Capture>?,
+  policy: Policy,
+  polls: Size,
+  on_move: fn(Move),
+) -> Front {
   // All of the scenario's packets have been sent before any queue is closed.
   claim if succeeds {
     result.dispatcher.arrived.size == scenario.packets and result.dispatcher.has_delivered_all()
@@ -174,15 +184,16 @@ fn run_front(scenario: Scenario, policy: Policy, polls: Size, on_move: fn(Move))
     front.dispatcher.arrived.size == front.placement.round * scenario.window
   }
 
-  traffic = Traffic.new(scenario)
+  source = Source.new(scenario, capture)
+  bucket_sizes = source.bucket_sizes()
   for id in 0..scenario.workers {
-    worker = Worker.new(id, scenario, traffic.bucket_sizes)
+    worker = Worker.new(id, scenario, bucket_sizes)
     if not Threads.start(worker) { fail ThreadRefused { worker: id } }
   }
 
   var remaining: Int = scenario.packets
   var front = Front {
-    traffic,
+    source,
     dispatcher: Dispatcher.new(scenario),
     placement: Placement.new(scenario),
     imbalance: Imbalance.new(scenario.workers, scenario.packets.ceil_div(scenario.window)),
@@ -257,7 +268,7 @@ fn Front.dispatch(edit self, packet_count: Size) {
     invariant @dispatcher.held_now() <= @dispatcher.window.size
     invariant @dispatcher.window.size == min(done, packet_count)
 
-    take_in(min(@burst_size, packet_count - done), edit @traffic, edit @dispatcher)
+    take_in(min(@burst_size, packet_count - done), edit @source, edit @dispatcher)
     while @dispatcher.is_moving() {
       :ok(handover) = queue.try_pop<Handover>(HandedBack.handle) else break
       @dispatcher.finish_move(handover)
@@ -267,14 +278,14 @@ fn Front.dispatch(edit self, packet_count: Size) {
   }
 }
 
-fn take_in(count: Size, edit traffic: Traffic, edit dispatcher: Dispatcher) {
+fn take_in(count: Size, edit source: Source, edit dispatcher: Dispatcher) {
   claim dispatcher.held_now() <= (old dispatcher).held_now() + count
   claim dispatcher.window.size == old dispatcher.window.size + count
   claim dispatcher.arrived
     == old dispatcher.arrived + dispatcher.window[old dispatcher.window.size..]
   claim (old dispatcher.window).is_prefix_of(dispatcher.window)
 
-  traffic.send(count, packets => dispatcher.accept(packets))
+  source.send(count, packets => dispatcher.accept(packets))
 }
 
 // One round's states are sent on before the next round's moves begin. That limits the held packets

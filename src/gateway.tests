@@ -1,9 +1,11 @@
 import sim
 import tasks
 import ./bucket { Usage }
+import ./capture_line { Line }
 import ./packet { Connection }
 import ./plain
 import ./scenario { Pattern }
+import ./subscribers { default_block }
 import ./traffic { connections_by_bucket }
 
 // What the outside world sees, in the order that it happens.
@@ -22,17 +24,27 @@ const shortest_burst = 64
 // A packet may only be held if its bucket moved just before its window. `holdable` counts those.
 data Counts { moves: Int, held: Int, holdable: Int }
 
+fn capture_of(lines: [Line], settings: Scenario) -> Frozen<Capture> {
+  var capture = Capture.new(settings.buckets)
+  for line in lines { capture.add(line, [default_block]) }
+  Frozen.of(capture)
+}
+
 // Runs the threads, and compares them with a plain version that has no queues, batches or markers.
-// A worker sleeps for `stall` after each batch.
+// A worker sleeps for `stall` after each batch. If there are `lines`, they're replayed.
 fn expect_same_as_plain(
-  scenario: Scenario,
+  settings: Scenario,
   policy: Policy,
   polls: Size = 0,
   stall: Duration = 0s,
+  lines: [Line] = [],
 ) -> Counts {
+  capture: Frozen<Capture>? = if lines.is_empty() { none } else { capture_of(lines, settings) }
+  scenario = capture?.scenario(settings) else settings
   (ending, moves, left) = with Witness = Sightings {} {
     ran = run_threads(
       scenario,
+      capture,
       policy,
       polls,
       move => Witness.see_move(move),
@@ -48,7 +60,7 @@ fn expect_same_as_plain(
   var model = plain.Balancer.new(scenario), loads = List<Int>()
   var plain_moves = List<Move>(), worker_bytes = List.filled(scenario.workers, 0)
   var holdable = 0, surely_held = 0
-  arrived = plain.arrivals(scenario)
+  arrived = if lines.is_empty() { plain.arrivals(scenario) } else { plain.replayed(lines) }
   for window in arrived.chunks(scenario.window) {
     round = if loads.is_empty() { List<Move>() } else { model.rebalance(policy, loads) }
     plain_moves.extend(round)
@@ -64,7 +76,7 @@ fn expect_same_as_plain(
     }
   }
 
-  connections = connections_by_bucket(scenario)
+  connections = capture?.connections_by_bucket else connections_by_bucket(scenario)
   departed = left.map(packet => plain.Arrival.of(packet, connections))
   expect departed.group_by(packet => packet.connection)
     == arrived.group_by(packet => packet.connection)
@@ -182,7 +194,7 @@ test "batches that take a worker several runs to read give the plain checksums t
 
 // The heap memory in all that the dispatcher and the workers still have when a run ends.
 fn memory_after(scenario: Scenario, policy: Policy) -> Int {
-  ending = run_threads(scenario, policy, 0, _ => {}, (_, _) => {})
+  ending = run_threads(scenario, none, policy, 0, _ => {}, (_, _) => {})
   var copies = List<Ending>()
   sim.bytes_allocated(() => copies.push(ending))
 }
@@ -197,8 +209,8 @@ test "a run that's ten times as long keeps no more memory" {
 }
 
 test "a whole run's audit fails if a packet never reached its worker, or came out of order" {
-  var ending = run_threads(small, :heaviest, 0, _ => {}, (_, _) => {}), lost = List<Packet>()
-  ending.front.value.traffic.send(1, packets => lost.extend(packets))
+  var ending = run_threads(small, none, :heaviest, 0, _ => {}, (_, _) => {}), lost = List<Packet>()
+  ending.front.value.source.send(1, packets => lost.extend(packets))
   expect ending.outcome(:heaviest).audit is Audit { out_of_order: 0, wrong_totals: 1, .. }
 
   early = Packet.new(lost[0].flow(), u16(lost[0].size()), lost[0].sequence + 1)
@@ -232,7 +244,51 @@ test "a run's handover delays and its duration are what the workers' backlogs ma
     move = model.rebalance(:heaviest, loads).first()
   }
 
-  outcome = run(scenario, :heaviest, 0, _ => {}, (_, _) => { _ = tasks.sleep(1s) })
+  outcome = run(scenario, none, :heaviest, 0, _ => {}, (_, _) => { _ = tasks.sleep(1s) })
   expect outcome.handover_delays == expected and expected.count() >= 3
   expect outcome.elapsed == busy_until.max()
+}
+
+test "in any order of the threads, a replay matches the plain one as its buckets move" {
+  settings = Scenario { ..small, batch: each(1, 4), queue: 1 }
+  lines = plain.random_lines(1, 60)
+  simulate(only: [], () => {
+    expect expect_same_as_plain(settings, :heaviest, lines: lines).moves >= 4
+  })
+}
+
+test "with any capture and settings, a replay matches the plain one" (
+  policy: Policy,
+  seed: Int,
+  packets: Many,
+  window: Many,
+  buckets: Many,
+  batch: Many,
+  workers: Few,
+) {
+  settings = Scenario { ..small, window, buckets, batch, workers }
+  _ = expect_same_as_plain(settings, policy, lines: plain.random_lines(seed, packets))
+}
+
+test "a replay's payloads are read, and a window may have many chunks" {
+  _ = expect_same_as_plain(
+    Scenario { ..small, work: 1 },
+    :best_fit,
+    lines: plain.random_lines(1, 40),
+  )
+  _ = expect_same_as_plain(
+    Scenario { ..small, window: 700 },
+    :best_fit,
+    lines: plain.random_lines(1, 1500),
+  )
+}
+
+test "a replay's audit goes by the capture" {
+  capture = capture_of(plain.random_lines(1, 30), small)
+  var ending = run_threads(capture.scenario(small), capture, :heaviest, 0, _ => {}, (_, _) => {})
+  sent = capture.records.value_at(0)
+  extra = Packet.new(sent.flow, 20, sent.packets)
+  owner = ending.front.value.placement.owners[extra.bucket()]
+  _ = ending.workers[owner].handle(:packets([extra]), Clock.monotonic(), _ => {})
+  expect ending.outcome(:heaviest).audit is Audit { out_of_order: 0, wrong_totals: 1, .. }
 }

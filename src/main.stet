@@ -25,6 +25,7 @@ fn run(options: Options, policy: Policy) -> Outcome {
   with Trace = Printer {} {
     gateway.run(
       options.scenario,
+      none,
       policy,
       gateway.polls_for(options.scenario, cores.count()),
       move => if options.trace { Trace.print(move_line(policy, move)) },

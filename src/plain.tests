@@ -1,8 +1,10 @@
 // The plain versions that the fast code is compared with. They share no code with it, apart from
 // the hash, so keep them slow and obvious.
 import random
+import ./address { Endpoint }
 import ./balancer { Policy }
 import ./bucket { Usage }
+import ./capture_line { Line }
 import ./packet { Connection, Packet }
 import ./placement { Move }
 import ./scenario { Scenario }
@@ -65,6 +67,44 @@ fn busy_slots(
   chosen = unlucky.first_items(scenario.traffic.busy_count)
   weights = List.filled_by(chosen.size, rank => 1.0 / F64(rank + 1))
   List.filled_by(1024, _ => chosen[rng.weighted(weights) else panic("one was chosen")])
+}
+
+// Makes up a capture. It has few ends, on both sides of each edge of 100.64.0.0/10, so that its
+// connections go both ways, and have one, two or no ends in that block.
+pub fn random_lines(seed: Int, count: Int) -> List<Line> {
+  var rng = random.new(seed)
+  List.filled_by(count, _ => Line {
+    source: random_end(edit rng),
+    destination: random_end(edit rng),
+    size: u16([20, 65_535, rng.between(20, 65_535)][rng.below(3)]),
+  })
+}
+
+fn random_end(edit rng: random.Rng) -> Endpoint {
+  addresses: [u32; 4] = [0x643f_ffff, 0x6440_0000, 0x647f_ffff, 0x6480_0000]
+  Endpoint { address: addresses[rng.below(4)], port: u16(rng.below(2)) }
+}
+
+fn is_in_default_block(address: u32) -> Bool { address >> 22 == 0x191 }
+
+// Returns a capture's packets, for the default block of subscribers.
+pub fn replayed(lines: [Line]) -> List<Arrival> {
+  var sent = Map<Connection, Int>()
+  lines.map(line => {
+    ends = [line.source, line.destination].sorted_by(
+      end => (not is_in_default_block(end.address), end.address, end.port)
+    )
+
+    connection = Connection {
+      subscriber: ends[0].address,
+      subscriber_port: ends[0].port,
+      server: ends[1].address,
+      server_port: ends[1].port,
+    }
+
+    sent.increment(connection)
+    Arrival { connection, size: line.size, sequence: sent[connection] - 1 }
+  })
 }
 
 // Returns a connection's checksum after one more packet. A payload repeats every 256 words.
