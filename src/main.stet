@@ -5,29 +5,71 @@ import cli
 import cores
 import io
 import ./balancer { Policy }
+import ./capture { Capture, read_capture }
 import ./gateway { Outcome }
+import ./packet { Connection }
 import ./report { report }
 import ./scenario { Scenario }
+import ./subscribers { Block, default_block }
 import ./trace { Printer, Trace, leave_lines, move_line }
 import ./traffic { connections_by_bucket }
 
-// Spreads made-up traffic over worker threads, and compares policies for moving it between them.
+// Spreads traffic over worker threads, and compares policies for moving it between them.
 data Options {
   policies: List<Policy>,  // a policy to run; without any, all are compared
   scenario: Scenario,
-  trace: Bool,  // print each move, and each packet as it leaves
+  replay: cli.FileOrDash?,   // a capture to take the packets from
+  subscribers: List<Block>,  // a block of a capture's subscribers, in place of 100.64.0.0/10
+  trace: Bool,               // print each move, and each packet as it leaves
+} where subscribers.is_empty() or replay is not none, "--subscribers needs --replay"
+
+Options is cli.Cli {
+  policies as "--policy NAME", subscribers as "--subscribers BLOCK"
 }
 
-Options is cli.Cli { policies as "--policy NAME" }
+const made_up_options: List<Text> = ["--traffic", "--packets", "--connections", "--seed"]
 
-fn run(options: Options, policy: Policy) -> Outcome {
-  connections = if options.trace { connections_by_bucket(options.scenario) } else { [] }
+fn read_options() -> Options {
+  options = cli.read<Options>("flowmove")
+  if options.replay is none { return options }
+
+  // Only the arguments show whether an option was given its default value. One that looks like an
+  // option is one, since cli refuses it as a separate value.
+  for argument in Env.args() {
+    (name, _) = argument.cut('=')
+    if made_up_options.has(name) {
+      fail cli.invalid("flowmove", "--replay can't be used with {name}")
+    }
+  }
+
+  options
+}
+
+fn Options.blocks(self) -> List<Block> {
+  if @subscribers.is_empty() { [default_block] } else { @subscribers }
+}
+
+fn load_capture(options: Options) -> Frozen<Capture>? {
+  file = try options.replay
+  Frozen.of(
+    read_capture(io.reader_or_stdin(file.path()), options.scenario.buckets, options.blocks())
+  )
+}
+
+fn run(options: Options, scenario: Scenario, capture: Frozen<Capture>?, policy: Policy) -> Outcome {
+  made_up = if options.trace and capture is none { connections_by_bucket(scenario) } else { [] }
+  connections: [List<Connection>] = if capture is some(own) {
+    own.connections_by_bucket
+  } else {
+    made_up
+  }
+
   with Trace = Printer {} {
     gateway.run(
-      options.scenario,
-      none,
+      scenario,
+      capture,
       policy,
-      gateway.polls_for(options.scenario, cores.count()),
+      gateway.polls_for(scenario, cores.count()),
       move => if options.trace { Trace.print(move_line(policy, move)) },
       (worker, batch) => if options.trace {
         Trace.print(leave_lines(policy, worker, batch, connections))
@@ -37,26 +79,28 @@ fn run(options: Options, policy: Policy) -> Outcome {
 }
 
 fn main() -> u8 {
-  // Unless an option or a thread is refused, it reports, and exits with 1 just if any audit failed.
-  claim if cli.read never failed _ and run never failed _ {
+  // Unless something is refused, it reports, and exits with 1 just if any audit failed.
+  claim if read_options never failed _ and load_capture never failed _ and run never failed _ {
     report called
       and (result == 0 or result == 1)
-      and (result == 0) == every run(_, _) returned outcome {
+      and (result == 0) == every run(_, _, _, _) returned outcome {
         outcome.audit.out_of_order == 0 and outcome.audit.wrong_totals == 0
       }
   }
 
-  options = cli.read<Options>("flowmove") catch e { return cli.report(e) }
+  options = read_options() catch e { return cli.report(e) }
+  capture = load_capture(options) catch e { return io.report(2, "flowmove: {e}") }
+  scenario = capture?.scenario(options.scenario) else options.scenario
   var outcomes = List<Outcome>()
   for policy in Policy.all {
     if not options.policies.is_empty() and not options.policies.has(policy) { continue }
-    outcome = run(options, policy) catch e {
+    outcome = run(options, scenario, capture, policy) catch e {
       return io.report(3, "flowmove: the system refused a thread for worker {e.worker}")
     }
 
     outcomes.push(outcome)
   }
 
-  Console.print(report(options.scenario, outcomes).trim_end())
+  Console.print(report(scenario, outcomes, is_replay: capture is not none).trim_end())
   if outcomes.all(outcome => outcome.audit.is_clean()) { 0 } else { 1 }
 }

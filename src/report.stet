@@ -10,12 +10,15 @@ const max_listed_workers = 8
 
 const bars = ['▁', '▂', '▃', '▄', '▅', '▆', '▇', '█']
 
-pub fn report(scenario: Scenario, outcomes: [Outcome]) -> Text {
-  [heading(scenario), comparison(outcomes), timelines(outcomes), audits(outcomes)].join("\n")
+pub fn report(scenario: Scenario, outcomes: [Outcome], is_replay: Bool = false) -> Text {
+  [heading(scenario, is_replay), comparison(outcomes), timelines(outcomes), audits(outcomes)].join(
+    "\n"
+  )
 }
 
-fn heading(scenario: Scenario) -> Text {
-  "{counted(scenario.packets, "packet")} of {scenario.traffic.name} traffic: "
+fn heading(scenario: Scenario, is_replay: Bool) -> Text {
+  kind = if is_replay { "replayed" } else { scenario.traffic.name }
+  "{counted(scenario.packets, "packet")} of {kind} traffic: "
     + "{counted(scenario.connections, "connection")}, {counted(scenario.buckets, "bucket")}, "
     + "{counted(scenario.workers, "worker")}\n"
 }
