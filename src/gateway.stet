@@ -7,6 +7,7 @@ import cores
 import queue
 import ./audit { Audit, audit }
 import ./balancer { Policy, rebalance }
+import ./billing { Bill }
 import ./capture { Capture }
 import ./delays { Delays }
 import ./dispatcher { Delivery, Dispatcher }
@@ -46,12 +47,14 @@ pub data Outcome {
   // The bytes that each worker forwarded.
   worker_bytes: List<Int>,
   audit: Audit,
+  bill: Bill = [],
 }
 
 pub data ThreadRefused { worker: WorkerId }
 
 // Replays the capture, or makes up traffic if there's none. Calls `on_move` as each move begins,
-// and `on_leave` on a worker's thread as each batch leaves.
+// and `on_leave` on a worker's thread as each batch leaves. `bill` is given the workers once
+// they've all finished.
 pub fn run(
   scenario: Scenario,
   capture: Frozen<Capture>?,
@@ -59,8 +62,10 @@ pub fn run(
   polls: Size,
   on_move: concurrent fn(Move),
   on_leave: concurrent fn(WorkerId, [Packet]),
+  bill: fn([Worker]) -> Bill,
 ) -> Outcome {
-  run_threads(scenario, capture, policy, polls, on_move, on_leave).outcome(policy)
+  ending = run_threads(scenario, capture, policy, polls, on_move, on_leave)
+  Outcome { ..ending.outcome(policy), bill: bill(ending.workers) }
 }
 
 // What the threads leave behind. The workers are in the order of their numbers.

@@ -1,5 +1,6 @@
 import sim
 import tasks
+import ./billing
 import ./bucket { Usage }
 import ./capture_line { Line }
 import ./packet { Connection }
@@ -82,6 +83,7 @@ fn expect_same_as_plain(
     == arrived.group_by(packet => packet.connection)
 
   expect usages(ending.workers, connections) == plain.usages(arrived, scenario.work)
+  expect billing.bill(ending.workers, connections, [default_block]) == plain.bill(arrived)
 
   outcome = ending.outcome(policy)
   expect moves == plain_moves and outcome.handover_delays.count() == moves.size
@@ -244,7 +246,7 @@ test "a run's handover delays and its duration are what the workers' backlogs ma
     move = model.rebalance(:heaviest, loads).first()
   }
 
-  outcome = run(scenario, none, :heaviest, 0, _ => {}, (_, _) => { _ = tasks.sleep(1s) })
+  outcome = run(scenario, none, :heaviest, 0, _ => {}, (_, _) => { _ = tasks.sleep(1s) }, _ => [])
   expect outcome.handover_delays == expected and expected.count() >= 3
   expect outcome.elapsed == busy_until.max()
 }

@@ -1,14 +1,16 @@
 // flowmove [OPTIONS]
 //
-// Runs the same traffic under each policy, and prints a report that compares them.
+// Runs the same traffic under each policy, and prints a report that compares them, or each
+// subscriber's usage.
 import cli
 import cores
 import io
 import ./balancer { Policy }
+import ./billing { bill }
 import ./capture { Capture, read_capture }
 import ./gateway { Outcome }
 import ./packet { Connection }
-import ./report { report }
+import ./report { each_usage_line, report }
 import ./scenario { Scenario }
 import ./subscribers { Block, default_block }
 import ./trace { Printer, Trace, leave_lines, move_line }
@@ -21,6 +23,7 @@ data Options {
   replay: cli.FileOrDash?,   // a capture to take the packets from
   subscribers: List<Block>,  // a block of a capture's subscribers, in place of 100.64.0.0/10
   trace: Bool,               // print each move, and each packet as it leaves
+  usage: Bool,               // print each subscriber's usage in place of the report
 } where subscribers.is_empty() or replay is not none, "--subscribers needs --replay"
 
 Options is cli.Cli {
@@ -57,7 +60,8 @@ fn load_capture(options: Options) -> Frozen<Capture>? {
 }
 
 fn run(options: Options, scenario: Scenario, capture: Frozen<Capture>?, policy: Policy) -> Outcome {
-  made_up = if options.trace and capture is none { connections_by_bucket(scenario) } else { [] }
+  needs_addresses = options.trace or options.usage
+  made_up = if needs_addresses and capture is none { connections_by_bucket(scenario) } else { [] }
   connections: [List<Connection>] = if capture is some(own) {
     own.connections_by_bucket
   } else {
@@ -74,14 +78,19 @@ fn run(options: Options, scenario: Scenario, capture: Frozen<Capture>?, policy: 
       (worker, batch) => if options.trace {
         Trace.print(leave_lines(policy, worker, batch, connections))
       },
+      workers => if options.usage { bill(workers, connections, options.blocks()) } else { [] },
     )
   }
+}
+
+fn print_usage(outcomes: [Outcome]) {
+  for outcome in outcomes { each_usage_line(outcome, line => Console.print(line)) }
 }
 
 fn main() -> u8 {
   // Unless something is refused, it reports, and exits with 1 just if any audit failed.
   claim if read_options never failed _ and load_capture never failed _ and run never failed _ {
-    report called
+    (report called or print_usage called)
       and (result == 0 or result == 1)
       and (result == 0) == every run(_, _, _, _) returned outcome {
         outcome.audit.out_of_order == 0 and outcome.audit.wrong_totals == 0
@@ -101,6 +110,11 @@ fn main() -> u8 {
     outcomes.push(outcome)
   }
 
-  Console.print(report(scenario, outcomes, is_replay: capture is not none).trim_end())
+  if options.usage {
+    print_usage(outcomes)
+  } else {
+    Console.print(report(scenario, outcomes, is_replay: capture is not none).trim_end())
+  }
+
   if outcomes.all(outcome => outcome.audit.is_clean()) { 0 } else { 1 }
 }

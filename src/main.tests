@@ -105,7 +105,7 @@ test "a bad capture is refused before anything is printed" with scenarios {
         """,
     )
     expect_refused("--replay capture.txt --trace", "line 4: the bytes must be 20 to 65535")
-    expect_refused("--replay missing.txt", "missing.txt")
+    expect_refused("--replay missing.txt --usage", "missing.txt")
     expect_refused("--replay - --trace", "no packets", "# evening\n\n")
     expect_refused("--replay - --trace --window 1", "line 100:", one_packet.repeat(99) + "x")
   })
@@ -133,5 +133,131 @@ test "a capture may be named like an option" with scenarios {
   with_tool(() => {
     write_file("--seed", one_packet)
     expect comparison("--replay=--seed").size == 4
+  })
+}
+
+fn output_of(arguments: Str, input: Str = "") -> Text {
+  result = run_command(arguments, input)
+  expect result.exit_code == 0 and result.stderr == ""
+  result.stdout
+}
+
+test "a replay's trace comes before its usage" with scenarios {
+  with_tool(() => {
+    write_file(
+      "capture.txt",
+      "# evening\r\n"
+        + "198.18.0.1\t443\t100.64.0.10\t50000\t65535\r\n"
+        + "\r\n"
+        + "  100.64.0.10  50000 198.18.0.1 443 20 \r\n"
+        + "9.9.9.9 53 100.64.0.9 0 61\r\n"
+        + "100.64.0.10 65535 198.18.0.1 443 9000",
+    )
+
+    arguments = "--replay capture.txt --usage --trace --policy fixed --workers 1"
+    expect output_of(arguments) == """
+      fixed leave worker=0 bucket=184 subscriber=100.64.0.10:50000 server=198.18.0.1:443 sequence=0 bytes=65535
+      fixed leave worker=0 bucket=184 subscriber=100.64.0.10:50000 server=198.18.0.1:443 sequence=1 bytes=20
+      fixed leave worker=0 bucket=195 subscriber=100.64.0.9:0 server=9.9.9.9:53 sequence=0 bytes=61
+      fixed leave worker=0 bucket=213 subscriber=100.64.0.10:65535 server=198.18.0.1:443 sequence=0 bytes=9000
+      fixed usage subscriber=100.64.0.9 connections=1 packets=1 bytes=61
+      fixed usage subscriber=100.64.0.10 connections=2 packets=3 bytes=74555
+      fixed total packets=4 bytes=74616 imbalance=1.00 moves=0 workers=74616 audit=ok
+
+      """
+  })
+}
+
+test "every policy charges the same from a pipe, however it moves buckets" with scenarios {
+  with_tool(() => {
+    capture = """
+      198.18.0.1 443 100.64.0.9 50002 1400
+      198.18.0.1 443 100.64.0.10 50003 700
+      100.64.0.9 50005 198.18.0.1 443 100
+      100.64.1.2 50001 198.18.0.1 443 600
+      198.18.0.1 443 100.64.0.9 50002 1400
+      198.18.0.1 443 100.64.0.10 50003 900
+      198.18.0.1 443 100.64.0.9 50005 40
+      198.18.0.1 443 100.64.1.2 50001 560
+      100.64.0.9 50002 198.18.0.1 443 40
+      100.64.0.10 50003 198.18.0.1 443 60
+
+      """
+
+    arguments = "--replay - --usage --workers 2 --buckets 6 --window 4 --moves 1"
+    expect output_of(arguments, capture) == """
+      fixed usage subscriber=100.64.0.9 connections=2 packets=5 bytes=2980
+      fixed usage subscriber=100.64.0.10 connections=1 packets=3 bytes=1660
+      fixed usage subscriber=100.64.1.2 connections=1 packets=2 bytes=1160
+      fixed total packets=10 bytes=5800 imbalance=1.60 moves=0 workers=4640,1160 audit=ok
+      heaviest usage subscriber=100.64.0.9 connections=2 packets=5 bytes=2980
+      heaviest usage subscriber=100.64.0.10 connections=1 packets=3 bytes=1660
+      heaviest usage subscriber=100.64.1.2 connections=1 packets=2 bytes=1160
+      heaviest total packets=10 bytes=5800 imbalance=1.46 moves=2 workers=3200,2600 audit=ok
+      best-fit usage subscriber=100.64.0.9 connections=2 packets=5 bytes=2980
+      best-fit usage subscriber=100.64.0.10 connections=1 packets=3 bytes=1660
+      best-fit usage subscriber=100.64.1.2 connections=1 packets=2 bytes=1160
+      best-fit total packets=10 bytes=5800 imbalance=1.28 moves=1 workers=3680,2120 audit=ok
+      patient usage subscriber=100.64.0.9 connections=2 packets=5 bytes=2980
+      patient usage subscriber=100.64.0.10 connections=1 packets=3 bytes=1660
+      patient usage subscriber=100.64.1.2 connections=1 packets=2 bytes=1160
+      patient total packets=10 bytes=5800 imbalance=1.28 moves=1 workers=3680,2120 audit=ok
+
+      """
+  })
+}
+
+test "given blocks replace the default, and connections outside them are charged to other"
+    with scenarios {
+  with_tool(() => {
+    write_file(
+      "capture.txt",
+      """
+        10.1.0.20 4000 10.1.0.3 5000 100
+        10.1.0.3 5000 10.1.0.20 4000 200
+        198.18.0.1 443 203.0.113.7 6000 400
+        203.0.113.8 6000 198.18.0.1 443 800
+        198.18.0.1 443 203.0.113.8 6000 1600
+        100.64.0.9 50000 198.18.0.1 443 3200
+        11.0.0.0 80 10.255.255.255 7000 6400
+
+        """,
+    )
+
+    arguments = "--replay capture.txt --usage --policy patient --workers 1 "
+      + "--subscribers 10.0.0.0/8 --subscribers 10.1.0.0/16 --subscribers 203.0.113.7/32"
+    expect output_of(arguments) == """
+      patient usage subscriber=10.1.0.3 connections=1 packets=2 bytes=300
+      patient usage subscriber=10.255.255.255 connections=1 packets=1 bytes=6400
+      patient usage subscriber=203.0.113.7 connections=1 packets=1 bytes=400
+      patient usage subscriber=other connections=2 packets=3 bytes=5600
+      patient total packets=7 bytes=12700 imbalance=1.00 moves=0 workers=12700 audit=ok
+
+      """
+  })
+}
+
+test "made-up traffic has usage too" with scenarios {
+  with_tool(() => {
+    arguments = "--usage --policy best-fit --policy fixed --traffic hotspot "
+      + "--packets 1000 --connections 10 --window 100"
+    expect output_of(arguments) == """
+      fixed usage subscriber=100.64.0.0 connections=4 packets=158 bytes=135918
+      fixed usage subscriber=100.64.0.1 connections=4 packets=416 bytes=353960
+      fixed usage subscriber=100.64.0.2 connections=2 packets=426 bytes=350599
+      fixed total packets=1000 bytes=840477 imbalance=2.17 moves=0 workers=26634,204781,609062 audit=ok
+      best-fit usage subscriber=100.64.0.0 connections=4 packets=158 bytes=135918
+      best-fit usage subscriber=100.64.0.1 connections=4 packets=416 bytes=353960
+      best-fit usage subscriber=100.64.0.2 connections=2 packets=426 bytes=350599
+      best-fit total packets=1000 bytes=840477 imbalance=1.25 moves=2 workers=285501,229758,325218 audit=ok
+
+      """
+  })
+}
+
+test "a made-up connection that sent nothing isn't counted" with scenarios {
+  with_tool(() => {
+    output = output_of("--usage --policy fixed --packets 1 --connections 40")
+    expect output.lines().size == 2 and output.contains(" connections=1 packets=1 ")
   })
 }

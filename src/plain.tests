@@ -3,6 +3,7 @@
 import random
 import ./address { Endpoint }
 import ./balancer { Policy }
+import ./billing { Account, Bill, Charge }
 import ./bucket { Usage }
 import ./capture_line { Line }
 import ./packet { Connection, Packet }
@@ -132,6 +133,31 @@ pub fn usages(arrived: [Arrival], passes: Int) -> Map<Connection, Usage> {
   }
 
   found
+}
+
+// What each subscriber of the default block should be charged for these packets.
+pub fn bill(arrived: [Arrival]) -> Bill {
+  var lines: Bill = []
+  for address in Set.of(arrived.map(packet => packet.connection.subscriber)).keys().sorted() {
+    if not is_in_default_block(address) { continue }
+    own = arrived.filter(packet => packet.connection.subscriber == address)
+    lines.push((Account.subscriber(address), charge_for(own)))
+  }
+
+  others = arrived.filter(
+    packet => not is_in_default_block(packet.connection.subscriber)
+      and not is_in_default_block(packet.connection.server)
+  )
+  if not others.is_empty() { lines.push((Account.other, charge_for(others))) }
+  lines
+}
+
+fn charge_for(packets: [Arrival]) -> Charge {
+  Charge {
+    connections: Set.of(packets.map(packet => packet.connection)).size,
+    packets: packets.size,
+    bytes: packets.sum(packet => packet.size),
+  }
 }
 
 pub type Balancer {

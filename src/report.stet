@@ -1,5 +1,6 @@
-// Lays out the comparison of the policies.
+// Lays out the comparison of the policies, and the subscribers' usage.
 import unicode { Align }
+import ./address { dotted }
 import ./audit { Audit }
 import ./delays { Delays }
 import ./gateway { Outcome }
@@ -102,3 +103,27 @@ fn verdict(audit: Audit) -> Text {
 }
 
 fn labeled(outcome: Outcome, text: Str) -> List<Text> { [outcome.policy.title, text] }
+
+// There may be millions of lines, so they're passed on one at a time.
+pub fn each_usage_line(outcome: Outcome, visit: fn(Str)) {
+  Outcome { policy, audit, .. } = outcome
+  for (account, charge) in outcome.bill {
+    name = match account {
+      :subscriber(address) => dotted(address)
+      :other => "other"
+    }
+
+    visit(
+      "{policy.title} usage subscriber={name} connections={charge.connections} "
+        + "packets={charge.packets} bytes={charge.bytes}"
+    )
+  }
+
+  imbalance = outcome.imbalance.overall().to_fixed(2)
+  workers = outcome.worker_bytes.map(bytes => "{bytes}").join(",")
+  visit(
+    "{policy.title} total packets={audit.packets} bytes={audit.bytes} imbalance={imbalance} "
+      + "moves={outcome.handover_delays.count()} workers={workers} "
+      + "audit={if audit.is_clean() { "ok" } else { "failed" }}"
+  )
+}

@@ -62,3 +62,23 @@ test shares_cell {
   [1, 1, 1, 1, 1, 1, 1, 3]    => "10 10 10 10 10 10 10 30"
   [1, 1, 1, 1, 1, 1, 1, 3, 0] => "0.0 to 30.0"
 }
+
+test "the usage total says when an audit has failed" {
+  outcome = Outcome {
+    policy: :best_fit,
+    elapsed: 1ms,
+    imbalance: imbalance_of([[3000, 0]]),
+    held_count: 7,
+    handover_delays: delays_of([30us, 30us]),
+    worker_bytes: [3000, 0],
+    audit: each(
+      Audit { packets: 2, bytes: 3000, out_of_order: 1 },
+      Audit { packets: 2, bytes: 3000, wrong_totals: 1 },
+    ),
+  }
+
+  var lines = List<Text>()
+  each_usage_line(outcome, line => lines.push(line))
+  expect lines
+    == ["best-fit total packets=2 bytes=3000 imbalance=2.00 moves=2 workers=3000,0 audit=failed"]
+}
