@@ -1,6 +1,7 @@
 // A gateway's own traffic. It's read whole before any policy runs, so that a bad line stops them
 // all, and each gets the same packets even from a pipe.
 import io
+import system
 import ./address { Endpoint, lower_first }
 import ./capture_line { Line, Mistake, parse_line }
 import ./packet { BucketCount, Connection, PacketSize, flow_of }
@@ -29,7 +30,8 @@ pub BadCapture is Shown {
     match self {
       :bad_line(number, mistake) => "line {number}: {mistake.message}"
       :no_packets => "the capture has no packets"
-      :too_many_connections(limit) => "the capture has over {limit} connections"
+      :too_many_connections(limit) =>
+        "the capture has over {system.unquoted_line(limit.with_commas())} connections"
     }
   }
 }
