@@ -290,7 +290,12 @@ fn take_in(count: Size, edit source: Source, edit dispatcher: Dispatcher) {
     == old dispatcher.arrived + dispatcher.window[old dispatcher.window.size..]
   claim (old dispatcher.window).is_prefix_of(dispatcher.window)
 
-  source.send(count, packets => dispatcher.accept(packets))
+  source.send(count, packets => {
+    invariant dispatcher.held_now() - (old dispatcher).held_now()
+      <= dispatcher.window.size - old dispatcher.window.size
+
+    dispatcher.accept(packets)
+  })
 }
 
 // One round's states are sent on before the next round's moves begin. That limits the held packets
