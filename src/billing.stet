@@ -1,5 +1,6 @@
 // Charges what the workers counted for each connection to its subscriber.
 import ./bucket { Bucket }
+import ./dues { charged, due, due_at_worker, due_in_bucket }
 import ./packet { Connection }
 import ./subscribers { Block, is_subscriber }
 import ./worker { Worker }
@@ -11,18 +12,57 @@ pub data Charge { connections: Int = 0, packets: Int = 0, bytes: Int = 0 }
 pub type Bill = List<(Account, Charge)>
 
 pub fn bill(workers: [Worker], connections_by_bucket: [List<Connection>], blocks: [Block]) -> Bill {
+  // An account is charged the bytes of just its own connections, whichever workers have them.
+  claim every line in result {
+    line.1.bytes == due(line.0, workers, connections_by_bucket, blocks)
+  }
+
+  // No account that has bytes is left out, and none is listed twice or out of order.
+  claim every account: Account {
+    due(account, workers, connections_by_bucket, blocks) == 0
+      or any line in result { line.0 == account }
+  }
+
+  claim every j, later in result {
+    every i in 0..j { result[i].0.rank() < later.0.rank() }
+  }
+
+  charges = charges_for(workers, connections_by_bucket, blocks)
+  var accounts = charges.keys()
+  accounts.sort_by_int(account => account.rank())
+  accounts.map(account => (account, charges[account]))
+}
+
+fn charges_for(
+  workers: [Worker],
+  connections_by_bucket: [List<Connection>],
+  blocks: [Block],
+) -> Map<Account, Charge> {
+  claim every account: Account {
+    charged(result, account) == due(account, workers, connections_by_bucket, blocks)
+  }
+
   var charges = Map<Account, Charge>()
-  for worker in workers {
+  for i, worker in workers {
+    invariant every account: Account {
+      charged(charges, account) == due(account, workers[..i], connections_by_bucket, blocks)
+    }
+
+    spec before = charges
     for number, entry in worker.buckets {
+      invariant every account: Account {
+        charged(charges, account)
+          == charged(before, account)
+            + due_at_worker(account, worker.buckets[..number], connections_by_bucket, blocks)
+      }
+
       if entry is some(bucket) {
         charge_bucket(edit charges, bucket, connections_by_bucket[number], blocks)
       }
     }
   }
 
-  var lines = charges.into_list()
-  lines.sort_by_int(((account, _)) => account.rank())
-  lines
+  charges
 }
 
 fn charge_bucket(
@@ -32,8 +72,18 @@ fn charge_bucket(
   blocks: [Block],
 ) {
   require connections.size == bucket.size()
+  claim every account: Account {
+    charged(charges, account)
+      == charged(old charges, account) + due_in_bucket(account, bucket, connections, blocks)
+  }
 
   for slot, connection in connections {
+    invariant every account: Account {
+      charged(charges, account)
+        == charged(old charges, account)
+          + due_in_bucket(account, bucket, connections[..slot], blocks)
+    }
+
     usage = bucket.usage_of(slot)
     if usage.packets == 0 and usage.bytes == 0 { continue }
     edit charge = charges.get_or_insert(account_of(connection, blocks), Charge {})

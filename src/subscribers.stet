@@ -38,6 +38,15 @@ pub fn is_subscriber(address: u32, blocks: [Block]) -> Bool {
 
 // The subscriber's end is the one that's in a block. If both or neither are, it's the lower.
 pub fn connection_between(one: Endpoint, other: Endpoint, blocks: [Block]) -> Connection {
+  spec own = Endpoint { address: result.subscriber, port: result.subscriber_port }
+  spec far = Endpoint { address: result.server, port: result.server_port }
+  claim (own, far) == (one, other) or (own, far) == (other, one)
+  claim if is_subscriber(own.address, blocks) == is_subscriber(far.address, blocks) {
+    own.address < far.address or (own.address == far.address and own.port <= far.port)
+  } else {
+    is_subscriber(own.address, blocks)
+  }
+
   (lower, higher) = lower_first(one, other)
   is_higher = is_subscriber(higher.address, blocks) and not is_subscriber(lower.address, blocks)
   (subscriber, server) = if is_higher { (higher, lower) } else { (lower, higher) }
@@ -47,4 +56,8 @@ pub fn connection_between(one: Endpoint, other: Endpoint, blocks: [Block]) -> Co
     server: server.address,
     server_port: server.port,
   }
+}
+
+pub proof fn directions_share_a_connection(one: Endpoint, other: Endpoint, blocks: List<Block>) {
+  claim connection_between(one, other, blocks) == connection_between(other, one, blocks)
 }
