@@ -4,7 +4,7 @@ import io
 import system
 import ./address { Endpoint, lower_first }
 import ./capture_line { Line, Mistake, parse_line }
-import ./packet { BucketCount, Connection, PacketSize, flow_of }
+import ./packet { BucketCount, Connection, PacketSize, bucket_of, flow_of, slot_of }
 import ./scenario { ConnectionCount, Scenario, max_connections }
 import ./subscribers { Block, connection_between }
 import ./traffic { Sent }
@@ -13,6 +13,7 @@ import ./traffic { Sent }
 pub data Arrival { sender: u32, size: PacketSize }
 
 pub type Capture {
+  blocks: List<Block>,
   pub readonly arrivals: List<Arrival> = [],
 
   // What each connection sends, by its ends, the lower first. It's added up as the lines are read,
@@ -22,6 +23,11 @@ pub type Capture {
   // The connection in each slot of each bucket.
   pub readonly connections_by_bucket: List<List<Connection>>,
 }
+  // Each record's flow names the slot of its own connection, so nobody is charged for another's.
+  claim every ends, sent in @records {
+    @connections_by_bucket.get(bucket_of(sent.flow)) is some(connections)
+      and connections.get(slot_of(sent.flow)) == connection_between(ends.0, ends.1, @blocks)
+  }
 
 pub type BadCapture = bad_line(number: Int, Mistake) | no_packets | too_many_connections(limit: Int)
 
@@ -36,21 +42,32 @@ pub BadCapture is Shown {
   }
 }
 
-pub fn Capture.new(bucket_count: BucketCount) -> Capture {
-  Capture { connections_by_bucket: List.filled(bucket_count, List<Connection>()) }
+pub fn Capture.new(bucket_count: BucketCount, blocks: [Block]) -> Capture {
+  Capture { blocks, connections_by_bucket: List.filled(bucket_count, List<Connection>()) }
 }
 
-pub fn Capture.add(
-  edit self,
-  line: Line,
-  blocks: [Block],
-  limit: ConnectionCount = max_connections,
-) {
+pub fn Capture.add(edit self, line: Line, limit: ConnectionCount = max_connections) {
+  // The line adds one packet, of its own size and between its own ends. The earlier ones keep
+  // theirs.
+  claim if succeeds {
+    @arrivals.last() is some(last)
+      and @arrivals == old @arrivals + [last]
+      and last.size == line.size
+      and @records.keys().get(last.sender) is some(ends)
+      and (ends == (line.source, line.destination) or ends == (line.destination, line.source))
+      and ends.0 <= ends.1
+  }
+
+  claim (old @records).keys().is_prefix_of(@records.keys())
+  claim fails
+    == (old @records.size >= limit
+      and not (old @records).has(lower_first(line.source, line.destination)))
+
   ends = lower_first(line.source, line.destination)
   sender = @records.position(ends) else @records.size
   if sender == @records.size {
     if sender >= limit { fail BadCapture.too_many_connections(limit) }
-    connection = connection_between(line.source, line.destination, blocks)
+    connection = connection_between(line.source, line.destination, @blocks)
     bucket = connection.bucket(@connections_by_bucket.size)
     flow = flow_of(bucket, @connections_by_bucket[bucket].size)
     @connections_by_bucket[bucket].push(connection)
@@ -74,11 +91,11 @@ pub fn Capture.scenario(self, settings: Scenario) -> Scenario {
 }
 
 pub fn read_capture(take input: io.Reader, bucket_count: BucketCount, blocks: [Block]) -> Capture {
-  var capture = Capture.new(bucket_count), number = 0
+  var capture = Capture.new(bucket_count, blocks), number = 0
   while next_line(edit input) is some(text) {
     number += 1
     parsed = parse_line(text) catch mistake { fail BadCapture.bad_line(number, mistake) }
-    if parsed is some(line) { capture.add(line, blocks) }
+    if parsed is some(line) { capture.add(line) }
   }
 
   if capture.arrivals.is_empty() { fail BadCapture.no_packets }

@@ -47,8 +47,8 @@ test "a capture needs a packet" {
 
 test "at the limit, only a new connection is refused" {
   lines = [up, down, lookup].filter_map(text => parse_line(text))
-  var capture = Capture.new(1)
-  capture.add(lines[0], [], limit: 1)
-  capture.add(lines[1], [], limit: 1)
-  expect capture.add(lines[2], [], limit: 1) fails :too_many_connections(1)
+  var capture = Capture.new(1, [])
+  capture.add(lines[0], limit: 1)
+  capture.add(lines[1], limit: 1)
+  expect capture.add(lines[2], limit: 1) fails :too_many_connections(1)
 }

@@ -26,8 +26,8 @@ const shortest_burst = 64
 data Counts { moves: Int, held: Int, holdable: Int }
 
 fn capture_of(lines: [Line], settings: Scenario) -> Frozen<Capture> {
-  var capture = Capture.new(settings.buckets)
-  for line in lines { capture.add(line, [default_block]) }
+  var capture = Capture.new(settings.buckets, [default_block])
+  for line in lines { capture.add(line) }
   Frozen.of(capture)
 }
 

@@ -97,6 +97,9 @@ fn main() -> u8 {
       }
   }
 
+  // A refused capture exits with 2 before any policy runs, so not even a trace is printed.
+  claim if load_capture failed _ { result == 2 and run never called }
+
   options = read_options() catch e { return cli.report(e) }
   capture = load_capture(options) catch e { return io.report(2, "flowmove: {e}") }
   scenario = capture?.scenario(options.scenario) else options.scenario

@@ -1,6 +1,6 @@
 // Sends a capture's packets in order, and numbers each connection's. Each policy has a replay of
 // its own, and they share the capture.
-import ./capture { Capture }
+import ./capture { Arrival, Capture }
 import ./packet { Flow, Packet, min_packet_size }
 
 const chunk_size = 256
@@ -17,6 +17,25 @@ pub type Replay {
   // How many of the capture's packets have been sent.
   sent: Size = 0,
   packets: List<Packet> = List.filled(chunk_size, Packet.new(0, min_packet_size, 0)),
+}
+  claim @sent <= @capture.arrivals.size and @senders.size == @capture.records.size
+  claim every number, sender in @senders {
+    sender.flow == @capture.records.value_at(number).flow
+      and sender.packets == count_from(number, @capture.arrivals[..@sent])
+  }
+
+spec fn count_from(sender: Int, arrivals: [Arrival]) -> Int {
+  arrivals.count(arrival => arrival.sender == sender)
+}
+
+// It has the size and the flow of the capture's packet at this position, and is numbered by its
+// connection's earlier ones.
+spec fn is_replay_of(packet: Packet, capture: Capture, position: Int) -> Bool {
+  capture.arrivals.get(position) is some(arrival)
+    and arrival.sender < capture.records.size
+    and packet.flow() == capture.records.value_at(arrival.sender).flow
+    and packet.size() == arrival.size
+    and packet.sequence == count_from(arrival.sender, capture.arrivals[..position])
 }
 
 pub fn Replay.new(capture: Frozen<Capture>) -> Replay {
@@ -35,6 +54,9 @@ pub fn Replay.send(edit self, count: Size, accept: fn([Packet])) {
 }
 
 fn Replay.make_packets(edit self, count: Size) {
+  claim @sent == old @sent + count
+  claim every i in 0..count { is_replay_of(@packets[i], @capture.value, old @sent + i) }
+
   arrivals = @capture.arrivals
   for i in 0..count {
     // With many connections, few but the busy ones are in the cache.
