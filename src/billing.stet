@@ -43,11 +43,7 @@ fn charges_for(
   }
 
   var charges = Map<Account, Charge>()
-  for i, worker in workers {
-    invariant every account: Account {
-      charged(charges, account) == due(account, workers[..i], connections_by_bucket, blocks)
-    }
-
+  for worker in workers {
     spec before = charges
     for number, entry in worker.buckets {
       invariant every account: Account {

@@ -291,6 +291,7 @@ fn take_in(count: Size, edit source: Source, edit dispatcher: Dispatcher) {
   claim (old dispatcher.window).is_prefix_of(dispatcher.window)
 
   source.send(count, packets => {
+    // Whichever source it is, no more packets have been held than it has sent.
     invariant dispatcher.held_now() - (old dispatcher).held_now()
       <= dispatcher.window.size - old dispatcher.window.size
 
