@@ -47,8 +47,7 @@ pub fn Capture.new(bucket_count: BucketCount, blocks: [Block]) -> Capture {
 }
 
 pub fn Capture.add(edit self, line: Line, limit: ConnectionCount = max_connections) {
-  // The line adds one packet, of its own size and between its own ends. The earlier ones keep
-  // theirs.
+  // The line adds one packet, with its own size and ends, and changes no earlier one.
   claim if succeeds {
     @arrivals.last() is some(last)
       and @arrivals == old @arrivals + [last]

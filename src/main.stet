@@ -97,6 +97,9 @@ fn main() -> u8 {
       }
   }
 
+  // The report is only left out for --usage.
+  claim before print_usage(_) { read_options returned Options { usage: true, .. } }
+
   // A refused capture exits with 2 before any policy runs, so not even a trace is printed.
   claim if load_capture failed _ { result == 2 and run never called }
 
