@@ -2,7 +2,8 @@
 
 A simulated gateway has one overloaded core. flowmove hashes its made-up connections into buckets,
 gives the buckets to worker threads, and moves busy ones, with their state, without reordering a
-packet. It runs the same traffic under each balancing policy, and compares them.
+packet. It runs the same traffic under each balancing policy, and compares them. It can also replay a
+gateway's own capture, and show each subscriber's usage.
 
     stet build
     tmp/main
@@ -42,15 +43,58 @@ load is even, the busiest connection sets the speed.
     tmp/main --policy patient --work 0             # no payload work: about 70 million packets/s
     tmp/main --policy best-fit --packets 20 --window 10 --trace   # every move and packet
 
-It exits with 1 if an audit fails, 2 for a wrong option, 3 if the system refuses a thread, 101 if
-output is lost, and 141 if its output's pipe is closed.
+It exits with 1 if an audit fails, 2 for a wrong option or a bad capture, 3 if the system refuses a
+thread, 101 if output is lost, and 141 if its output's pipe is closed.
 
-It takes about 3 MB as it stands, and 32 bytes more for each connection, active or not. A busy
-gateway's traffic, `--packets 20000000 --connections 200000 --buckets 4096`, takes 10 MB and about
+Made-up traffic takes about 4 MB, and 32 bytes more for each connection, active or not. A busy
+gateway's traffic, `--packets 20000000 --connections 200000 --buckets 4096`, takes 11 MB and about
 4 s, or 1 s with `--work 0`. A longer run only adds a count for each handover delay that a worker
 hasn't seen before, to the microsecond. Some settings cost far more:
 - Each worker takes 32 bytes for every bucket, so 255 workers and 65,536 buckets take 555 MB.
 - Each round goes through every bucket, so `--window 10 --buckets 65536` is over 100 times slower.
+
+## Replaying a capture, and usage
+`--replay FILE` takes the packets from a file, or from standard input for `-`. `--usage` prints what
+the workers counted for each subscriber in place of the report, for made-up traffic too.
+
+```sh
+tmp/main --replay - --usage --policy best-fit --workers 2 --buckets 6 --window 4 <<END
+# source, port, destination, port, bytes
+198.18.0.1 443 100.64.0.9 50002 1400
+198.18.0.1 443 100.64.0.10 50003 700
+100.64.0.9 50005 198.18.0.1 443 100
+192.0.2.7 123 198.18.0.1 123 76
+100.64.0.9 50002 198.18.0.1 443 40
+198.18.0.1 443 100.64.0.10 50003 900
+END
+```
+
+```
+best-fit usage subscriber=100.64.0.9 connections=2 packets=3 bytes=1540
+best-fit usage subscriber=100.64.0.10 connections=1 packets=2 bytes=1600
+best-fit usage subscriber=other connections=1 packets=1 bytes=76
+best-fit total packets=6 bytes=3216 imbalance=1.98 moves=1 workers=3176,40 audit=ok
+```
+
+A line is a packet, with five fields between spaces or tabs. Addresses are dotted IPv4, ports are 0
+to 65535, and bytes are 20 to 65535, all with no sign or leading zero. Blank lines and `#` comments
+are skipped. The first bad line is named, and nothing is replayed. A capture may have up to
+16,777,216 connections, and can't be used with `--traffic`, `--packets`, `--connections` or `--seed`.
+
+Both directions between two ends are one connection, which is charged to the end that's in a
+subscriber block. If both are, it's charged to the lower, and if neither is, to `other`. The block is
+100.64.0.0/10 unless you give your own, as in `--subscribers 10.0.0.0/8 --subscribers 192.0.2.7/32`.
+
+A capture is read once and kept in memory, at 8 bytes for each packet and about 100 for each
+connection. `--usage` adds about 45 bytes for each subscriber under each policy. With all four:
+
+| Capture, with a subscriber for each connection | Report | `--usage` |
+|-|-|-|
+| 10,000,000 lines of 200,000 connections | 3 s, 91 MB | 3 s, 126 MB |
+| 16,777,216 lines, each a new connection | 8 s, 1.8 GB | 28 s, 4.7 GB |
+
+Those packets have up to 1,500 bytes. Payload work grows with size, so a million of the largest take
+4 s. The report's speed leaves out the reading, which is about 2 s for ten million lines.
 
 ## How a bucket moves
 After each window of packets, the balancer may move a few buckets from the busiest worker to the
@@ -76,11 +120,12 @@ state, so it includes any wait for room in a queue.
 In src/, dispatcher.stet and worker.stet are the two ends of a move, placement.stet has the rule for
 moving, balancer.stet has the policies, and gateway.stet puts them on threads, with the queues in
 inbox.stet. draws.stet makes the traffic's random choices, and payload.stet reads the payloads. Both
-do several at once, and plain.tests has the slow versions that they're compared with.
+do several at once, and plain.tests has the slow versions that they're compared with. capture.stet
+reads a capture, replay.stet sends it, and billing.stet adds up each subscriber's usage.
 
 ## What's proved
 Each part is proved by itself, for calls that return. That the parts fit together on threads is only
-tested. history.stet has the terms that the dispatcher's claims use.
+tested. history.stet has the terms that the dispatcher's claims use, and dues.stet has billing's.
 
 **Moves**
 - A proposed move is accepted exactly when its bucket isn't cooling off, and both workers would end
@@ -121,15 +166,31 @@ tested. history.stet has the terms that the dispatcher's claims use.
 - A bucket's state leaves and arrives unchanged, checksums included, and no copy stays behind. Its
   way back to the dispatcher is only tested, and so are the checksums' values.
 
+**Replays and usage**
+- Both directions give the same connection. Its subscriber end is the one that's found in a block,
+  or the lower if both or neither are. Which addresses a block has is only tested.
+- Each packet's line adds one packet to the end of the capture, with that line's size and ends, and
+  its slot is its own connection's. Splitting and parsing the lines is only tested.
+- A replay makes the capture's packets in order, each with its own size and slot, and numbers each
+  connection's from 0. Handing them to the dispatcher is only tested.
+- Each subscriber, and `other`, is charged exactly the bytes that the workers have on record for its
+  connections. Each that has any is listed once, in order. The counts of packets and connections,
+  and the printed lines, are only tested.
+
 **The command**
-- Unless an option or a thread is refused or output is lost, it exits with 1 if any policy's audit
-  found a wrong total or a packet out of order, and otherwise with 0. Finding them is only tested.
+- Unless an option, a capture or a thread is refused or output is lost, it exits with 1 if any
+  policy's audit found a wrong total or a packet out of order, and otherwise with 0. Finding them is
+  only tested.
+- If a capture is refused, it exits with 2, and no policy runs.
 
 ## What's tested, or checked as it runs
 - That packets leave once and in order from end to end, and that every run ends, are tested and not
   proved. Tests try generated turns of the dispatcher and the workers, and compare simulated threads
   with a plain version that has no queues. test/trace.py checks real threads from `--trace` alone.
-- Those simulated runs are made with and without payload work, and every connection's totals and
+- Replays and usage are compared with plain versions in the same way. test/replay.py checks the trace
+  and the usage of real threads against the capture, from a file and from a pipe, and the usage of
+  ten million lines. test/most_connections.sh tries the limit. Their memory was measured by hand.
+- The simulated runs are made with and without payload work, and every connection's totals and
   checksum have to be the plain version's, across moves. Real threads' checksums aren't compared.
 - A run's count of held packets has to be between the fewest and the most that its moves allow, on
   simulated and real threads. The two are the same for windows of up to 64 packets.
