@@ -1,8 +1,9 @@
 # Notes
 
 ## Open questions about the spec
-- **Does a `usage` line's `connections` include a made-up connection that sent nothing?** It's taken
-  not to, since the line has "what the workers counted", and no worker has seen that connection.
+- **Should `--reassign` be able to force a move that doesn't help, or one during a cooling-off
+  period?** It's taken not to. SPEC.md and rules 3 and 4 forbid both for any move, and the ticket
+  doesn't lift them, so such a request is dropped and reported.
 
 ## Rules that must always hold
 1. The packets of one connection, in both directions together, leave in the order that they arrived.
@@ -11,12 +12,14 @@
    bucket moves.
 3. A bucket moves only if that lowers the busier worker's measured load, and leaves the other worker
    below where the busier one was. So a move never raises the highest load, and a tie is refused.
-4. A bucket never moves during its cooling-off period.
+   That goes for a requested move too.
+4. A bucket never moves during its cooling-off period, even on request.
 5. A run always ends: no size of queue or batch makes the threads wait for each other forever.
 6. Policies are compared fairly. The same options give each the same packets, even from a pipe, and
    give the same moves and `--usage` lines on every run.
 7. Every byte of a capture is charged exactly once, to the right subscriber or to `other`, whatever
    the policy and however often buckets move.
+8. Under each policy, every `--reassign` request is either carried out once or reported as dropped.
 
 ## Other rules
 - A worker's measured load is the bytes that arrived for its buckets in the last window of packets,
@@ -27,6 +30,13 @@
   may move in the first round.
 - A round's states are all sent to their new owners before the next round's moves begin, so at most
   one window's packets are held. A state may still be in a queue then, so delays can overlap.
+- A round's requests come first, in the order given, and don't count toward `--moves`. Each is
+  judged with the earlier ones counted in the loads, and then the policy chooses with all counted.
+- A requested move starts a cooling-off period, so a bucket moves at most once in a round. A dropped
+  request changes nothing, and isn't tried again. One that's given twice is two requests.
+- A policy's dropped requests are reported when its run ends, by round and then in the order given.
+- A dropped request has one reason, the first of these that applies: no packets follow its round,
+  the bucket is already there, it's cooling off, or the move wouldn't help.
 - A round ends once the busiest worker has no bucket that may move. Ties go to the lowest number.
 - Nothing moves after the last window.
 - A tenth of a shifting run is rounded up, so one of 81 packets or fewer may have under ten phases.
@@ -36,6 +46,8 @@
 - Policies are reported once each and in a fixed order, however `--policy` lists them.
 - Every policy's trace comes before the report, or the first `usage` line. A `move` line is printed
   as the move begins, so the old owner's last packets may follow it.
+- A `usage` line's `connections` leaves out a connection that sent nothing.
+- A capture's line may be of any length.
 - A capture's comment may be indented, and may hold any bytes. One can't follow a packet's fields.
 - Outside a comment, a byte-order mark or a CR that no LF follows makes a bad line.
 - A block needs its `/N`, which has no sign or leading zero either.
