@@ -1,5 +1,5 @@
-// Which worker each bucket is assigned to, and the rule for changing that. A policy can only
-// propose a move, since nothing outside this module can write these fields.
+// Which worker each bucket is assigned to, and the rule for changing that. A policy or a request
+// can only propose a move, since nothing outside this module can write these fields.
 import ./packet { BucketId, WorkerId, first_owner }
 import ./scenario { Scenario }
 
@@ -101,8 +101,12 @@ fn add_up(owners: [u8], loads: [Load], worker_count: Size) -> List<Int> {
   totals
 }
 
+pub fn Placement.is_cooling_off(self, bucket: BucketId) -> Bool {
+  @moved_in_round[bucket] is some(moved) and @round - moved <= @cooldown
+}
+
 pub fn Placement.may_move(self, bucket: BucketId, to: WorkerId) -> Bool {
-  if @moved_in_round[bucket] is some(moved) and @round - moved <= @cooldown { return false }
+  if @is_cooling_off(bucket) { return false }
   0 < @loads[bucket] < @worker_loads[@owners[bucket]] - @worker_loads[to]
 }
 
