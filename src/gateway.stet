@@ -5,6 +5,7 @@
 // The queue that takes states back has room for every bucket.
 import cores
 import queue
+import ./agenda { Agenda, Dropped }
 import ./audit { Audit, audit }
 import ./balancer { Policy, rebalance }
 import ./billing { Bill }
@@ -16,6 +17,7 @@ import ./imbalance { Imbalance }
 import ./inbox { Inbox, Inboxes }
 import ./packet { Packet, WorkerId }
 import ./placement { Move, Placement, changes_in }
+import ./request { Request }
 import ./scenario { Positive, Scenario }
 import ./source { Source }
 import ./worker { Handover, Message, Worker }
@@ -48,6 +50,7 @@ pub data Outcome {
   worker_bytes: List<Int>,
   audit: Audit,
   bill: Bill = [],
+  dropped: List<Dropped> = [],
 }
 
 pub data ThreadRefused { worker: WorkerId }
@@ -59,12 +62,13 @@ pub fn run(
   scenario: Scenario,
   capture: Frozen<Capture>?,
   policy: Policy,
+  requests: [Request],
   polls: Size,
   on_move: concurrent fn(Move),
   on_leave: concurrent fn(WorkerId, [Packet]),
   bill: fn([Worker]) -> Bill,
 ) -> Outcome {
-  ending = run_threads(scenario, capture, policy, polls, on_move, on_leave)
+  ending = run_threads(scenario, capture, policy, requests, polls, on_move, on_leave)
   Outcome { ..ending.outcome(policy), bill: bill(ending.workers) }
 }
 
@@ -75,6 +79,7 @@ fn run_threads(
   scenario: Scenario,
   capture: Frozen<Capture>?,
   policy: Policy,
+  requests: [Request],
   polls: Size,
   on_move: concurrent fn(Move),
   on_leave: concurrent fn(WorkerId, [Packet]),
@@ -88,7 +93,7 @@ fn run_threads(
     // The result is boxed, because with_threads makes room for one for each possible thread.
     front = cores.with_threads(
       Threads,
-      () => Box.of(run_front(scenario, capture, policy, polls, on_move)),
+      () => Box.of(run_front(scenario, capture, policy, requests, polls, on_move)),
       worker => run_worker(worker, polls, on_leave),
     )
 
@@ -112,6 +117,7 @@ fn Ending.outcome(self, policy: Policy) -> Outcome {
     handover_delays,
     worker_bytes: @workers.map(worker => worker.bytes),
     audit: audit(visit => front.source.each_record(visit), @workers),
+    dropped: front.agenda.dropped,
   }
 }
 
@@ -143,6 +149,7 @@ type Front {
   source: Source,
   dispatcher: Dispatcher,
   placement: Placement,
+  agenda: Agenda,
   imbalance: Imbalance,
   burst_size: Positive,
   polls: Size,
@@ -161,6 +168,7 @@ fn run_front(
   scenario: Scenario,
   capture: Frozen<Capture>?,
   policy: Policy,
+  requests: [Request],
   polls: Size,
   on_move: fn(Move),
 ) -> Front {
@@ -201,6 +209,7 @@ fn run_front(
     source,
     dispatcher: Dispatcher.new(scenario),
     placement: Placement.new(scenario),
+    agenda: Agenda.new(requests),
     imbalance: Imbalance.new(scenario.workers, scenario.packets.ceil_div(scenario.window)),
     burst_size: burst_size(scenario),
     polls,
@@ -220,6 +229,7 @@ fn run_front(
     front.begin_moves(policy, scenario.moves, on_move)
   }
 
+  front.agenda.close()
   for id in 0..scenario.workers { Inboxes.close(id) }
   front
 }
@@ -251,7 +261,8 @@ fn Front.begin_moves(edit self, policy: Policy, max_moves: Size, on_move: fn(Mov
   // The moves are chosen on the loads that were measured.
   claim @placement.loads == old @placement.loads and @placement.round == old @placement.round
 
-  moves = rebalance(edit @placement, policy, max_moves)
+  requested = @agenda.make_moves(edit @placement)
+  moves = requested + rebalance(edit @placement, policy, max_moves)
   for i, move in moves {
     invariant @dispatcher.begun == old @dispatcher.begun + changes_in(moves[..i])
 

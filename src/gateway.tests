@@ -1,5 +1,6 @@
 import sim
 import tasks
+import ./agenda { Reason }
 import ./billing
 import ./bucket { Usage }
 import ./capture_line { Line }
@@ -23,7 +24,7 @@ fn Sightings.packets(self) -> List<Packet> { @left }
 const shortest_burst = 64
 
 // A packet may only be held if its bucket moved just before its window. `holdable` counts those.
-data Counts { moves: Int, held: Int, holdable: Int }
+data Counts { moves: Int, held: Int, holdable: Int, reasons: Set<Reason> }
 
 fn capture_of(lines: [Line], settings: Scenario) -> Frozen<Capture> {
   var capture = Capture.new(settings.buckets, [default_block])
@@ -39,6 +40,7 @@ fn expect_same_as_plain(
   polls: Size = 0,
   stall: Duration = 0s,
   lines: [Line] = [],
+  requests: [Request] = [],
 ) -> Counts {
   capture: Frozen<Capture>? = if lines.is_empty() { none } else { capture_of(lines, settings) }
   scenario = capture?.scenario(settings) else settings
@@ -47,6 +49,7 @@ fn expect_same_as_plain(
       scenario,
       capture,
       policy,
+      requests,
       polls,
       move => Witness.see_move(move),
       (_, batch) => {
@@ -58,7 +61,7 @@ fn expect_same_as_plain(
     (ran, Witness.moves(), Witness.packets())
   }
 
-  var model = plain.Balancer.new(scenario), loads = List<Int>()
+  var model = plain.Balancer.new(scenario, requests), loads = List<Int>()
   var plain_moves = List<Move>(), worker_bytes = List.filled(scenario.workers, 0)
   var holdable = 0, surely_held = 0
   arrived = if lines.is_empty() { plain.arrivals(scenario) } else { plain.replayed(lines) }
@@ -90,7 +93,9 @@ fn expect_same_as_plain(
   expect outcome.worker_bytes == worker_bytes
   expect outcome.audit == Audit { packets: arrived.size, bytes: worker_bytes.sum() }
   expect surely_held <= outcome.held_count <= holdable
-  Counts { moves: moves.size, held: outcome.held_count, holdable }
+  expect outcome.dropped == model.dropped()
+  reasons = Set.of(outcome.dropped.map(dropped => dropped.reason))
+  Counts { moves: moves.size, held: outcome.held_count, holdable, reasons }
 }
 
 // What the workers have on record for each connection, other than those that are untouched.
@@ -196,7 +201,7 @@ test "batches that take a worker several runs to read give the plain checksums t
 
 // The heap memory in all that the dispatcher and the workers still have when a run ends.
 fn memory_after(scenario: Scenario, policy: Policy) -> Int {
-  ending = run_threads(scenario, none, policy, 0, _ => {}, (_, _) => {})
+  ending = run_threads(scenario, none, policy, [], 0, _ => {}, (_, _) => {})
   var copies = List<Ending>()
   sim.bytes_allocated(() => copies.push(ending))
 }
@@ -211,7 +216,8 @@ test "a run that's ten times as long keeps no more memory" {
 }
 
 test "a whole run's audit fails if a packet never reached its worker, or came out of order" {
-  var ending = run_threads(small, none, :heaviest, 0, _ => {}, (_, _) => {}), lost = List<Packet>()
+  var ending = run_threads(small, none, :heaviest, [], 0, _ => {}, (_, _) => {})
+  var lost = List<Packet>()
   ending.front.value.source.send(1, packets => lost.extend(packets))
   expect ending.outcome(:heaviest).audit is Audit { out_of_order: 0, wrong_totals: 1, .. }
 
@@ -246,7 +252,8 @@ test "a run's handover delays and its duration are what the workers' backlogs ma
     move = model.rebalance(:heaviest, loads).first()
   }
 
-  outcome = run(scenario, none, :heaviest, 0, _ => {}, (_, _) => { _ = tasks.sleep(1s) }, _ => [])
+  outcome =
+    run(scenario, none, :heaviest, [], 0, _ => {}, (_, _) => { _ = tasks.sleep(1s) }, _ => [])
   expect outcome.handover_delays == expected and expected.count() >= 3
   expect outcome.elapsed == busy_until.max()
 }
@@ -287,10 +294,47 @@ test "a replay's payloads are read, and a window may have many chunks" {
 
 test "a replay's audit goes by the capture" {
   capture = capture_of(plain.random_lines(1, 30), small)
-  var ending = run_threads(capture.scenario(small), capture, :heaviest, 0, _ => {}, (_, _) => {})
+  var ending =
+    run_threads(capture.scenario(small), capture, :heaviest, [], 0, _ => {}, (_, _) => {})
   sent = capture.records.value_at(0)
   extra = Packet.new(sent.flow, 20, sent.packets)
   owner = ending.front.value.placement.owners[extra.bucket()]
   _ = ending.workers[owner].handle(:packets([extra]), Clock.monotonic(), _ => {})
   expect ending.outcome(:heaviest).audit is Audit { out_of_order: 0, wrong_totals: 1, .. }
+}
+
+test "in any order of the threads, requested moves match the plain ones" {
+  scenario = Scenario { ..small, batch: each(1, 4), queue: 1, cooldown: 1, moves: 1 }
+  policy = each(Policy.fixed, :heaviest)
+  requests = plain.random_requests(1, 80, scenario)
+  simulate(only: [], () => {
+    counts = expect_same_as_plain(scenario, policy, requests: requests)
+    expect counts.moves >= 4 and counts.reasons == Set.of(Reason.all)
+  })
+}
+
+test "with any requests, made-up and replayed traffic match the plain one" (
+  policy: Policy,
+  seed: Int,
+  is_replay: Bool,
+  request_count: Many,
+  window: Many,
+  workers: Few,
+  rest: Few,
+  most: Few,
+) {
+  scenario = Scenario {
+    ..small,
+    seed,
+    packets: 200,
+    window: window.ceil_div(4),
+    workers,
+    batch: 4,
+    cooldown: rest - 1,
+    moves: most - 1,
+  }
+
+  lines = plain.random_lines(seed, if is_replay { scenario.packets } else { 0 })
+  requests = plain.random_requests(seed, request_count, scenario)
+  _ = expect_same_as_plain(scenario, policy, lines: lines, requests: requests)
 }

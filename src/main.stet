@@ -73,6 +73,7 @@ fn run(options: Options, scenario: Scenario, capture: Frozen<Capture>?, policy: 
       scenario,
       capture,
       policy,
+      [],
       gateway.polls_for(scenario, cores.count()),
       move => if options.trace { Trace.print(move_line(policy, move)) },
       (worker, batch) => if options.trace {

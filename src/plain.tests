@@ -2,12 +2,14 @@
 // the hash, so keep them slow and obvious.
 import random
 import ./address { Endpoint }
+import ./agenda { Dropped, Reason }
 import ./balancer { Policy }
 import ./billing { Account, Bill, Charge }
 import ./bucket { Usage }
 import ./capture_line { Line }
 import ./packet { Connection, Packet }
 import ./placement { Move }
+import ./request { Request }
 import ./scenario { Scenario }
 
 pub data Arrival { connection: Connection, size: Int, sequence: Int }
@@ -162,18 +164,22 @@ fn charge_for(packets: [Arrival]) -> Charge {
 
 pub type Balancer {
   scenario: Scenario,
+  requests: List<Request>,
+  refused: List<Dropped> = [],
   pub readonly owners: List<Int>,
   moved_in_round: Map<Int, Int> = Map(),
   round: Int = 0,
 }
 
-pub fn Balancer.new(scenario: Scenario) -> Balancer {
-  Balancer { scenario, owners: List.filled_by(scenario.buckets, i => i % scenario.workers) }
+pub fn Balancer.new(scenario: Scenario, requests: [Request] = []) -> Balancer {
+  owners = List.filled_by(scenario.buckets, i => i % scenario.workers)
+  Balancer { scenario, requests, owners }
 }
 
 // Makes a round's moves, given each bucket's load in the window before it.
 pub fn Balancer.rebalance(edit self, policy: Policy, loads: [Int]) -> List<Move> {
   @round += 1
+  requested = @make_requested_moves(loads)
   var moves = List<Move>()
   while moves.size < @scenario.moves and policy != :fixed {
     var totals = List.filled(@scenario.workers, 0)
@@ -194,7 +200,50 @@ pub fn Balancer.rebalance(edit self, policy: Policy, loads: [Int]) -> List<Move>
     moves.push(Move { round: @round, bucket, from, to, load: loads[bucket] })
   }
 
+  requested + moves
+}
+
+fn Balancer.make_requested_moves(edit self, loads: [Int]) -> List<Move> {
+  var moves = List<Move>()
+  for request in @requests.filter(request => request.round == @round) {
+    Request { bucket, to, .. } = request
+    from = @owners[bucket]
+    var before = List.filled(@scenario.workers, 0), after = List.filled(@scenario.workers, 0)
+    for i, owner in @owners {
+      before[owner] += loads[i]
+      after[if i == bucket { to } else { owner }] += loads[i]
+    }
+
+    if from == to {
+      @refused.push(Dropped { request, reason: :already_there })
+    } else if @is_cooling_off(bucket) {
+      @refused.push(Dropped { request, reason: :cooling_off })
+    } else if max(after[from], after[to]) >= max(before[from], before[to]) {
+      @refused.push(Dropped { request, reason: :no_help })
+    } else {
+      @owners[bucket] = to
+      @moved_in_round[bucket] = @round
+      moves.push(Move { round: @round, bucket, from, to, load: loads[bucket] })
+    }
+  }
+
   moves
+}
+
+// The requests that come to nothing if there are no more rounds.
+pub fn Balancer.dropped(self) -> List<Dropped> {
+  late = @requests.filter(request => request.round > @round).sorted_by(request => request.round)
+  @refused + late.map(request => Dropped { request, reason: Reason.too_late })
+}
+
+// Makes up requests in no order, some of which are for the last round or the one after it.
+pub fn random_requests(seed: Int, count: Int, scenario: Scenario) -> List<Request> {
+  var rng = random.new(seed)
+  List.filled_by(count, _ => Request {
+    round: rng.between(1, scenario.packets.ceil_div(scenario.window) + 1),
+    bucket: rng.below(scenario.buckets),
+    to: rng.below(scenario.workers),
+  })
 }
 
 fn Balancer.is_cooling_off(self, bucket: Int) -> Bool {
