@@ -10,7 +10,8 @@ import ./billing { bill }
 import ./capture { Capture, read_capture }
 import ./gateway { Outcome }
 import ./packet { Connection }
-import ./report { each_usage_line, report }
+import ./report { dropped_line, each_usage_line, report }
+import ./request { Request }
 import ./scenario { Scenario }
 import ./subscribers { Block, default_block }
 import ./trace { Printer, Trace, leave_lines, move_line }
@@ -20,6 +21,7 @@ import ./traffic { connections_by_bucket }
 data Options {
   policies: List<Policy>,  // a policy to run; without any, all are compared
   scenario: Scenario,
+  requests: List<Request>,   // a move to make in that round, if it helps and isn't too soon
   replay: cli.FileOrDash?,   // a capture to take the packets from
   subscribers: List<Block>,  // a block of a capture's subscribers, in place of 100.64.0.0/10
   trace: Bool,               // print each move, and each packet as it leaves
@@ -27,13 +29,16 @@ data Options {
 } where subscribers.is_empty() or replay is not none, "--subscribers needs --replay"
 
 Options is cli.Cli {
-  policies as "--policy NAME", subscribers as "--subscribers BLOCK"
+  policies as "--policy NAME",
+  requests as "--reassign ROUND:BUCKET:WORKER",
+  subscribers as "--subscribers BLOCK"
 }
 
 const made_up_options: List<Text> = ["--traffic", "--packets", "--connections", "--seed"]
 
 fn read_options() -> Options {
   options = cli.read<Options>("flowmove")
+  for request in options.requests { check_request(request, options.scenario) }
   if options.replay is none { return options }
 
   // Only the arguments show whether an option was given its default value. One that looks like an
@@ -46,6 +51,16 @@ fn read_options() -> Options {
   }
 
   options
+}
+
+fn check_request(request: Request, scenario: Scenario) {
+  if request.bucket >= scenario.buckets {
+    fail cli.invalid("flowmove", "--reassign {request}: the last bucket is {scenario.buckets - 1}")
+  }
+
+  if request.to >= scenario.workers {
+    fail cli.invalid("flowmove", "--reassign {request}: the last worker is {scenario.workers - 1}")
+  }
 }
 
 fn Options.blocks(self) -> List<Block> {
@@ -73,7 +88,7 @@ fn run(options: Options, scenario: Scenario, capture: Frozen<Capture>?, policy: 
       scenario,
       capture,
       policy,
-      [],
+      options.requests,
       gateway.polls_for(scenario, cores.count()),
       move => if options.trace { Trace.print(move_line(policy, move)) },
       (worker, batch) => if options.trace {
@@ -82,6 +97,11 @@ fn run(options: Options, scenario: Scenario, capture: Frozen<Capture>?, policy: 
       workers => if options.usage { bill(workers, connections, options.blocks()) } else { [] },
     )
   }
+}
+
+// These wait until the run has ended, so they can't slow it or split a line of its trace.
+fn print_dropped(outcome: Outcome) {
+  for dropped in outcome.dropped { io.print_error(dropped_line(outcome.policy, dropped)) }
 }
 
 fn print_usage(outcomes: [Outcome]) {
@@ -114,6 +134,7 @@ fn main() -> u8 {
       return io.report(3, "flowmove: the system refused a thread for worker {e.worker}")
     }
 
+    print_dropped(outcome)
     outcomes.push(outcome)
   }
 

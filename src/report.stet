@@ -1,7 +1,9 @@
-// Lays out the comparison of the policies, and the subscribers' usage.
+// Lays out the comparison of the policies, the subscribers' usage, and the dropped requests.
 import unicode { Align }
 import ./address { dotted }
+import ./agenda { Dropped }
 import ./audit { Audit }
+import ./balancer { Policy }
 import ./delays { Delays }
 import ./gateway { Outcome }
 import ./scenario { Scenario }
@@ -126,4 +128,8 @@ pub fn each_usage_line(outcome: Outcome, visit: fn(Str)) {
       + "moves={outcome.handover_delays.count()} workers={workers} "
       + "audit={if audit.is_clean() { "ok" } else { "failed" }}"
   )
+}
+
+pub fn dropped_line(policy: Policy, dropped: Dropped) -> Text {
+  "flowmove: {policy.title} dropped --reassign {dropped.request}: {dropped.reason.message}"
 }
