@@ -17,3 +17,12 @@ run --work 255 --packets 10000
 # More than 2^32 bytes go to one connection.
 run --connections 1 --work 0 --packets 6000000
 grep -q '6,000,000 packets and 5,[0-9,]\{11\} bytes' out
+
+# A long command line of requests, with their rounds mixed, and one with the highest numbers. Each is either
+# a move or a line on standard error.
+requests=$(awk 'BEGIN { for (i = 30000; i > 0; i--) print "--reassign=" i % 9 + 1 ":" i ":" i % 251 }')
+timeout 300 "$PROGRAM" --policy fixed --usage --workers 255 --buckets 65536 --packets 200000 \
+  $requests --reassign 1000000000000000:65535:254 > out 2> err
+moves=$(sed -n 's/.* moves=\([0-9]*\) .* audit=ok$/\1/p' out)
+[ "$moves" -gt 100 ]
+[ $((moves + $(wc -l < err))) = 30001 ]

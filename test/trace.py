@@ -1,6 +1,7 @@
 #!/usr/bin/env python3
 """Checks the rules on real threads, from nothing but what the built program prints."""
 import os
+import random
 import re
 import subprocess
 from collections import Counter, defaultdict
@@ -8,23 +9,28 @@ from collections import Counter, defaultdict
 PACKETS = 30_000
 
 
-def run(options):
-    """Returns each policy's moves and departures, in the order printed, and the report."""
+def run(options, requests=()):
+    """Returns each policy's moves, departures and dropped requests, in the order printed, and the report."""
     arguments = [f"--{name}={value}" for name, value in options.items()]
-    output = subprocess.run(
+    arguments += ["--reassign=%d:%d:%d" % request for request in requests]
+    result = subprocess.run(
         [os.environ["PROGRAM"], "--trace", f"--packets={PACKETS}", *arguments],
         check=True, capture_output=True, encoding="utf-8", timeout=300,
-    ).stdout
+    )
     events = {"move": defaultdict(list), "leave": defaultdict(list)}
     report = []
-    for line in output.splitlines():
+    for line in result.stdout.splitlines():
         if "=" in line:
             policy, kind, *pairs = line.split()
             fields = (pair.split("=") for pair in pairs)
             events[kind][policy].append({k: int(v) if v.isdigit() else v for k, v in fields})
         else:
             report.append(line)
-    return events["move"], events["leave"], "\n".join(report)
+    dropped = defaultdict(list)
+    for line in result.stderr.splitlines():
+        policy, *numbers = re.fullmatch(r"flowmove: (\S+) dropped --reassign (\d+):(\d+):(\d+): .+", line).groups()
+        dropped[policy].append(tuple(map(int, numbers)))
+    return events["move"], events["leave"], dropped, "\n".join(report)
 
 
 def sizes_by_connection(departures):
@@ -78,8 +84,23 @@ def check_held(arrivals, moves, held, window):
     assert arriving(min(window, 64)) <= held <= arriving(window), held
 
 
-def check(**options):
-    moves, departures, report = run(options)
+def check_requests(requests, moves, dropped, most_chosen):
+    """The requests that aren't reported as dropped are their rounds' first moves, in the order given."""
+    assert not Counter(dropped) - Counter(requests)
+    made = defaultdict(list)
+    for move in moves:
+        made[move["round"]].append((move["round"], move["bucket"], move["to"]))
+
+    kept = defaultdict(list)
+    for request in (Counter(requests) - Counter(dropped)).elements():
+        kept[request[0]].append(request)
+    for number in {*made, *kept}:
+        assert made[number][:len(kept[number])] == kept[number], number
+        assert len(made[number]) - len(kept[number]) <= most_chosen, number
+
+
+def check(requests=(), **options):
+    moves, departures, dropped, report = run(options, requests)
 
     # With one worker, packets leave exactly as they arrived. The busy connections depend on the
     # number of workers, so that only gives the arrival order of even traffic.
@@ -89,12 +110,14 @@ def check(**options):
 
     expected = sizes_by_connection(arrivals or departures["fixed"])
     total = sum(map(sum, expected.values()))
-    assert not moves["fixed"] and len(moves["best-fit"]) >= 10, options
+    assert len(moves["fixed"]) >= 10 if requests else not moves["fixed"]
+    assert len(moves["best-fit"]) >= 10, options
     for policy in ["fixed", "heaviest", "best-fit", "patient"]:
         assert sizes_by_connection(departures[policy]) == expected
         assert re.search(rf"{policy} +{PACKETS:,} packets and {total:,} bytes, in order and exact", report)
         row = re.search(rf"{policy} +\d+\.\d\d +{len(moves[policy]):,} +([\d,]+) ", report)
         assert row, report
+        check_requests(requests, moves[policy], dropped[policy], 0 if policy == "fixed" else 4)
         if arrivals:
             check_moves(arrivals, moves[policy], departures[policy], options)
             check_held(arrivals, moves[policy], int(row[1].replace(",", "")), options["window"])
@@ -104,6 +127,11 @@ def check(**options):
 check(traffic="even", workers=3, buckets=16, connections=50, window=200, cooldown=3, batch=8, queue=2)
 check(traffic="even", workers=8, buckets=64, connections=300, window=37, cooldown=0, batch=1, queue=1)
 check(traffic="elephant", workers=4, connections=200, window=500, batch=64, work=20)
+
+# A requested move is held to the same rules as a policy's. The last window ends round 150.
+rng = random.Random(1)
+requests = rng.sample([(r, b, w) for r in range(1, 153) for b in range(16) for w in range(3)], 1500)
+check(requests, traffic="even", workers=3, buckets=16, connections=50, window=200, cooldown=3, batch=8, queue=2)
 
 # The moves don't depend on how fast the threads are.
 assert check(traffic="shifting", window=1000, work=0) == check(traffic="shifting", window=1000, work=9, batch=5)
