@@ -5,7 +5,7 @@
 // The queue that takes states back has room for every bucket.
 import cores
 import queue
-import ./agenda { Agenda, Dropped }
+import ./agenda { Agenda, Dropped, answers_to }
 import ./audit { Audit, audit }
 import ./balancer { Policy, rebalance }
 import ./billing { Bill }
@@ -164,6 +164,11 @@ type Front {
   claim @dispatcher.worker_count() == @placement.worker_loads.size
   claim every messages in @outgoing { messages.is_empty() }
 
+  // The requested moves are among those.
+  claim every move: Move {
+    @agenda.made.count(each => each == move) <= @placement.accepted.count(each => each == move)
+  }
+
 fn run_front(
   scenario: Scenario,
   capture: Frozen<Capture>?,
@@ -197,6 +202,21 @@ fn run_front(
     front.dispatcher.arrived.size == front.placement.round * scenario.window
   }
 
+  // Each request is either carried out once or dropped, and is only too late if no packets follow
+  // its round's window.
+  claim if succeeds {
+    every request: Request {
+      requests.count(each => each == request)
+        == answers_to(request, result.agenda.made, result.agenda.dropped)
+    }
+  }
+
+  claim if succeeds {
+    every dropped in result.agenda.dropped {
+      (dropped.reason == :too_late) == (dropped.request.round * scenario.window >= scenario.packets)
+    }
+  }
+
   source = Source.new(scenario, capture)
   bucket_sizes = source.bucket_sizes()
   for id in 0..scenario.workers {
@@ -218,7 +238,9 @@ fn run_front(
   }
 
   loop {
-    invariant front.dispatcher.held_now() == 0
+    invariant front.dispatcher.held_now() == 0 and remaining > 0
+    invariant front.agenda.given == requests
+      and front.agenda.has_judged_through(front.placement.round)
     invariant front.dispatcher.arrived.size + remaining == scenario.packets
     invariant front.dispatcher.arrived.size == front.placement.round * scenario.window
 
@@ -227,6 +249,13 @@ fn run_front(
     remaining -= packet_count
     if remaining == 0 { break }
     front.begin_moves(policy, scenario.moves, on_move)
+  }
+
+  // The rounds that were judged are just those that packets followed.
+  spec last = front.placement.round
+  prove (last - 1) * scenario.window < scenario.packets <= last * scenario.window
+  prove every round: Int {
+    (round * scenario.window < scenario.packets) == (round < last)
   }
 
   front.agenda.close()
@@ -260,6 +289,11 @@ fn Front.begin_moves(edit self, policy: Policy, max_moves: Size, on_move: fn(Mov
 
   // The moves are chosen on the loads that were measured.
   claim @placement.loads == old @placement.loads and @placement.round == old @placement.round
+
+  claim @agenda.given == old @agenda.given
+  claim if (old @agenda).has_judged_through(@placement.round - 1) {
+    @agenda.has_judged_through(@placement.round)
+  }
 
   requested = @agenda.make_moves(edit @placement)
   moves = requested + rebalance(edit @placement, policy, max_moves)

@@ -101,6 +101,8 @@ fn run(options: Options, scenario: Scenario, capture: Frozen<Capture>?, policy: 
 
 // These wait until the run has ended, so they can't slow it or split a line of its trace.
 fn print_dropped(outcome: Outcome) {
+  claim io.print_error.calls.size == outcome.dropped.size
+
   for dropped in outcome.dropped { io.print_error(dropped_line(outcome.policy, dropped)) }
 }
 
@@ -123,6 +125,10 @@ fn main() -> u8 {
 
   // A refused capture exits with 2 before any policy runs, so not even a trace is printed.
   claim if load_capture failed _ { result == 2 and run never called }
+
+  // Each policy's dropped requests are printed, and only once.
+  claim after run(_, _, _, _) returned outcome { print_dropped(outcome) called }
+  claim before print_dropped(_) { print_dropped.calls.size < run.calls.size }
 
   options = read_options() catch e { return cli.report(e) }
   capture = load_capture(options) catch e { return io.report(2, "flowmove: {e}") }
