@@ -3,7 +3,7 @@
 A simulated gateway has one overloaded core. flowmove hashes its made-up connections into buckets,
 gives the buckets to worker threads, and moves busy ones, with their state, without reordering a
 packet. It runs the same traffic under each balancing policy, and compares them. It can also replay a
-gateway's own capture, and show each subscriber's usage.
+gateway's own capture, show each subscriber's usage, and try moves of your own.
 
     stet build
     tmp/main
@@ -96,6 +96,39 @@ connection. `--usage` adds about 45 bytes for each subscriber under each policy.
 Those packets have up to 1,500 bytes. Payload work grows with size, so a million of the largest take
 4 s. The report's speed leaves out the reading, which is about 2 s for ten million lines.
 
+## Moving a bucket by hand
+`--reassign ROUND:BUCKET:WORKER` asks for a bucket to move to a worker in that round, under every
+policy that runs. The numbers are the ones that `--trace` prints, with no sign or leading zero. Rounds
+are 1 to 10^15, and buckets and workers count from 0. Repeat it for more moves, with rounds in any order.
+
+```sh
+tmp/main --traffic hotspot --packets 1000 --connections 10 --window 100 --usage \
+  --policy fixed --policy best-fit \
+  --reassign 1:17:0 --reassign 2:206:0 --reassign 3:17:1 | grep total
+```
+
+```
+flowmove: fixed dropped --reassign 3:17:1: the bucket is in its cooling-off period
+flowmove: best-fit dropped --reassign 2:206:0: the bucket is already on that worker
+flowmove: best-fit dropped --reassign 3:17:1: the bucket is in its cooling-off period
+fixed total packets=1000 bytes=840477 imbalance=1.34 moves=2 workers=284583,204781,351113 audit=ok
+best-fit total packets=1000 bytes=840477 imbalance=1.25 moves=3 workers=274548,228108,337821 audit=ok
+```
+
+The `fixed` line shows what your moves do by themselves. Without them, its imbalance is 2.17.
+
+A round's requests come first, in the order given, and don't count toward `--moves`. The policy then
+chooses with them counted in the loads. A requested move is traced and counted like any other, and
+**it has to obey the same rules**. So a request is dropped if:
+- no packets follow that round's window,
+- the bucket is already on that worker,
+- the bucket is cooling off, which even with `--cooldown 0` lasts for the rest of its round, or
+- the move wouldn't leave both workers below the busier one's load in the window just ended. That
+  includes a bucket that had no packets in it.
+
+Each policy that drops a request says why on standard error when its run ends, and the exit code
+doesn't change. A malformed request, or a bucket or worker that doesn't exist, exits with 2.
+
 ## How a bucket moves
 After each window of packets, the balancer may move a few buckets from the busiest worker to the
 idlest. The dispatcher sends a marker through the old owner's queue, and holds the bucket's new
@@ -122,6 +155,7 @@ moving, balancer.stet has the policies, and gateway.stet puts them on threads, w
 inbox.stet. draws.stet makes the traffic's random choices, and payload.stet reads the payloads. Both
 do several at once, and plain.tests has the slow versions that they're compared with. capture.stet
 reads a capture, replay.stet sends it, and billing.stet adds up each subscriber's usage.
+request.stet reads a `--reassign`, and agenda.stet carries it out or drops it.
 
 ## What's proved
 Each part is proved by itself, for calls that return. That the parts fit together on threads is only
@@ -137,6 +171,16 @@ tested. history.stet has the terms that the dispatcher's claims use, and dues.st
   still be in that worker's queue.
 - The dispatcher carries out just the accepted moves, once each and in order. Which moves a policy
   proposes is only tested.
+
+**Requested moves**
+- All of the above holds for them too.
+- In a run, each request either becomes one move, with its round, bucket and worker, or is listed once
+  as dropped. Reading the requests and passing them to the run is only tested.
+- A request is dropped as too late exactly when no packets follow its round's window. Any other is
+  only dropped if the rule for moves refuses it. Which of the other reasons it's given is only tested,
+  and so are the order within a round and that requests don't count toward `--moves`.
+- After each policy's run, as many messages are printed to standard error as it dropped requests. What
+  they say is only tested.
 
 **The dispatcher**
 - It sends each packet once, and each bucket's in arrival order, through trays, batches and holding.
@@ -190,6 +234,9 @@ tested. history.stet has the terms that the dispatcher's claims use, and dues.st
 - Replays and usage are compared with plain versions in the same way. test/replay.py checks the trace
   and the usage of real threads against the capture, from a file and from a pipe, and the usage of
   ten million lines. test/most_connections.sh tries the limit. Their memory was measured by hand.
+- Requested moves and dropped requests are compared with a plain version's, on simulated threads, for
+  made-up and replayed traffic. test/trace.py checks 1,500 on real threads, and test/limits.sh counts
+  the answers to 30,000.
 - The simulated runs are made with and without payload work, and every connection's totals and
   checksum have to be the plain version's, across moves. Real threads' checksums aren't compared.
 - A run's count of held packets has to be between the fewest and the most that its moves allow, on

@@ -394,3 +394,21 @@ test "a bad request is refused before any capture is read" with scenarios {
     }
   })
 }
+
+test "the README's example of moving buckets by hand" with scenarios {
+  with_tool(() => {
+    result = run_command(
+      "--traffic hotspot --packets 1000 --connections 10 --window 100 --usage "
+        + "--policy fixed --policy best-fit --reassign 1:17:0 --reassign 2:206:0 --reassign 3:17:1"
+    )
+
+    totals = result.stdout.lines().filter(line => line.contains("total"))
+    expect result.exit_code == 0 and result.stderr + totals.join("\n") == """
+      flowmove: fixed dropped --reassign 3:17:1: the bucket is in its cooling-off period
+      flowmove: best-fit dropped --reassign 2:206:0: the bucket is already on that worker
+      flowmove: best-fit dropped --reassign 3:17:1: the bucket is in its cooling-off period
+      fixed total packets=1000 bytes=840477 imbalance=1.34 moves=2 workers=284583,204781,351113 audit=ok
+      best-fit total packets=1000 bytes=840477 imbalance=1.25 moves=3 workers=274548,228108,337821 audit=ok
+      """
+  })
+}
