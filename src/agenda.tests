@@ -4,6 +4,10 @@ import ./scenario { Scenario }
 // Has a round for each window's loads, and then ends the run. Returns the moves, and then the
 // dropped requests. Even buckets start on worker 0, and odd ones on worker 1.
 fn fates(requests: Str, windows: [[Load; 4]], cooldown: Size = 0) -> List<Text> {
+  // The command refuses any other request before a run begins.
+  require requests.words()
+    .all(text => Request.read(text) is some(own) and own.bucket < 4 and own.to < 2)
+
   var agenda = Agenda.new(requests.words().map(text => Request.read(text) else panic("it's valid")))
   var placement = Placement.new(Scenario { workers: 2, buckets: 4, cooldown })
   var lines = List<Text>()
