@@ -155,17 +155,20 @@ moving, balancer.stet has the policies, and gateway.stet puts them on threads, w
 inbox.stet. draws.stet makes the traffic's random choices, and payload.stet reads the payloads. Both
 do several at once, and plain.tests has the slow versions that they're compared with. capture.stet
 reads a capture, replay.stet sends it, and billing.stet adds up each subscriber's usage.
-request.stet reads a `--reassign`, and agenda.stet carries it out or drops it.
+request.stet reads a `--reassign`, and agenda.stet carries it out or drops it. history.stet has the
+terms that the dispatcher's claims use, and dues.stet has billing's.
 
 ## What's proved
-Each part is proved by itself, for calls that return. That the parts fit together on threads is only
-tested. history.stet has the terms that the dispatcher's claims use, and dues.stet has billing's.
+Each part is proved by itself, and the proofs don't rule out a panic or a hang. What joins the parts
+is only tested: reading the options and passing them in, running the parts together on threads, and
+getting their results into the lines that are printed.
 
 **Moves**
 - A proposed move is accepted exactly when its bucket isn't cooling off, and both workers would end
   up below the old owner's load. It reassigns that bucket alone, and never raises the highest load.
 - Over a whole run, no bucket moves twice within its cooling-off period. That's `--cooldown` rounds,
-  and each round comes after exactly `--window` packets.
+  and each round comes after exactly `--window` packets. That no bucket starts out cooling off is
+  only tested.
 - The loads are the bytes that arrived in the window just ended, held or not. Before a round's
   moves, every bucket has been sent to the worker that its load is counted for, though its state may
   still be in that worker's queue.
@@ -175,15 +178,15 @@ tested. history.stet has the terms that the dispatcher's claims use, and dues.st
 **Requested moves**
 - All of the above holds for them too.
 - In a run, each request either becomes one move, with its round, bucket and worker, or is listed once
-  as dropped. Reading the requests and passing them to the run is only tested.
+  as dropped.
 - A request is dropped as too late exactly when no packets follow its round's window. Any other is
   only dropped if the rule for moves refuses it. Which of the other reasons it's given is only tested,
-  and so are the order within a round and that requests don't count toward `--moves`.
-- After each policy's run, as many messages are printed to standard error as it dropped requests. What
-  they say is only tested.
+  as is that requests come before the policy's moves, in the order given, and outside `--moves`.
+- Each dropped request is reported on standard error. The proved part is that printing a list of
+  drops makes one message for each. That the list printed is the run's own is only tested.
 
 **The dispatcher**
-- It sends each packet once, and each bucket's in arrival order, through trays, batches and holding.
+- It sends each packet once, and each bucket's in arrival order, even if they were held.
   At the end of a run, it has taken in as many packets as were asked for, and sent them all.
 - A packet or a marker only goes to a worker that began with its bucket or has been sent the state,
   and has had no marker for it since. So the state goes ahead of the held packets.
@@ -192,7 +195,7 @@ tested. history.stet has the terms that the dispatcher's claims use, and dues.st
 - Each worker's messages are handed to its own queue, in order. The loops that try again while a
   queue is full or empty are only tested.
 
-**The queues**
+**The workers' queues**
 - A queue gives out messages in the order that it took them, and loses and repeats none, even once
   it's closed. It takes as many as fit, and never has more than `--queue`, counting those that the
   worker has collected behind its current one.
@@ -200,13 +203,13 @@ tested. history.stet has the terms that the dispatcher's claims use, and dues.st
   That it really wakes when the mark is cleared is only tested.
 
 **The workers**
-- Given a batch, a worker counts it and then passes it on, once and unchanged. It passes on nothing
-  else, provided that `leave` is only called through `pass_on`. That it's given its messages in the
-  order that they were collected is only tested.
+- Given a batch, a worker counts it and then passes it on, once and unchanged. It's only tested that
+  packets leave in no other way, and that a worker handles its messages in their queue's order.
 - Each packet adds to its own connection's bytes and packet count, and to no other's. It sets that
   connection's next sequence number, and counts as out of order exactly when it didn't have the
   expected one. All of that holds past 32 bits too.
-- Every connection is given a slot of its own. That its packets name that slot is only tested.
+- Every connection is given its own *slot*, the place where its totals are kept. That made-up packets
+  name the right slot is only tested.
 - A bucket's state leaves and arrives unchanged, checksums included, and no copy stays behind. Its
   way back to the dispatcher is only tested, and so are the checksums' values.
 
@@ -218,8 +221,8 @@ tested. history.stet has the terms that the dispatcher's claims use, and dues.st
 - A replay makes the capture's packets in order, each with its own size and slot, and numbers each
   connection's from 0. Handing them to the dispatcher is only tested.
 - Each subscriber, and `other`, is charged exactly the bytes that the workers have on record for its
-  connections. Each that has any is listed once, in order. The counts of packets and connections,
-  and the printed lines, are only tested.
+  connections, and each that has any is listed once. Which subscriber a made-up connection belongs to
+  is only tested. So are the order of the list, and the counts of packets and connections.
 
 **The command**
 - Unless an option, a capture or a thread is refused or output is lost, it exits with 1 if any
