@@ -1,9 +1,7 @@
 # Notes
 
 ## Open questions about the spec
-- **Should `--reassign` be able to force a move that doesn't help, or one during a cooling-off
-  period?** It's taken not to. SPEC.md and rules 3 and 4 forbid both for any move, and the ticket
-  doesn't lift them, so such a request is dropped and reported.
+None.
 
 ## Rules that must always hold
 1. The packets of one connection, in both directions together, leave in the order that they arrived.
