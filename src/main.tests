@@ -1,5 +1,7 @@
 // These tests run the real main on a simulated machine.
-import server/scenarios { CommandResult, run_command, write_file }
+import io
+import sim
+import server/scenarios { CommandResult, main_host, run_command, write_file }
 
 fn with_tool(scene: fn()) { scenarios.run(main, autostart: false, scene) }
 
@@ -140,6 +142,69 @@ fn output_of(arguments: Str, input: Str = "") -> Text {
   result = run_command(arguments, input)
   expect result.exit_code == 0 and result.stderr == ""
   result.stdout
+}
+
+// A capture of this many lines takes several reads.
+const line_count = 400
+
+type Offset = Int where 0 <= it < line_count * one_packet.size
+type Digit = Int where 0 <= it <= 9
+
+// What another program may do to a capture.
+type Change = overwrite(Offset, Digit) | append(Digit) | cut(Offset) | rename | rename_over | remove
+
+fn Change.make(self, path: Path) {
+  match self {
+    :overwrite(at, digit) => io.open_to_write(path).write_at(at, "{digit}")
+    :append(digit) => io.open_to_write(path).add("{digit}")
+    :cut(size) => io.open_to_write(path).resize(size)
+    :rename => io.rename(path, "yesterday.txt")
+    :rename_over => io.save(path, "9.9.9.9 53 100.64.0.9 0 60")
+    :remove => io.remove(path)
+  }
+}
+
+test "whenever a capture is changed, one whole version of it is charged, or it's refused" (
+  change: Change,
+) with scenarios {
+  with_tool(() => {
+    capture = one_packet.repeat(line_count - 1) + "100.64.0.10 50000 198.18.0.1 443 1500"
+    arguments = "--replay capture.txt --usage --policy fixed --workers 1 --work 0"
+    write_file("capture.txt", capture)
+    as_it_was = run_command(arguments)
+    main_host().run_function(() => change.make("capture.txt"))
+    as_it_became = run_command(arguments)
+
+    // The change comes before each of the program's file operations in turn.
+    var results = List<CommandResult>()
+    loop {
+      write_file("capture.txt", capture)
+      scenarios.wait(1s)
+      (result, made) = sim.pause_at_file_operation(
+        results.size + 1,
+        1m,
+        () => run_command(arguments),
+        _ => main_host().run_function(() => change.make("capture.txt")),
+      )
+
+      if made is none { break }
+      results.push(result)
+    }
+
+    // Once the program has its first look at the open file, only a change of name is harmless.
+    refused = CommandResult {
+      exit_code: 2,
+      stderr: "flowmove: \"capture.txt\" changed while being read\n",
+    }
+
+    is_in_place = change is :overwrite(_, _) | :append(_) | :cut(_)
+    early = if is_in_place { 2 } else { 1 }
+    expect results.size >= early + 3
+    expect results[..early].all(result => result == as_it_became)
+    for result in results[early..] {
+      expect result == if is_in_place { refused } else { as_it_was }
+    }
+  })
 }
 
 test "a replay's trace comes before its usage" with scenarios {
