@@ -16,7 +16,7 @@ None.
 6. Policies are compared fairly. The same options give each the same packets, even from a pipe, and
    give the same moves and `--usage` lines on every run.
 7. Every byte of a capture is charged exactly once, to the right subscriber or to `other`, whatever
-   the policy and however often buckets move.
+   the policy and however often buckets move, or else the run is refused.
 8. Under each policy, every `--reassign` request is either carried out once or reported as dropped.
 
 ## Other rules
@@ -50,3 +50,6 @@ None.
 - Outside a comment, a byte-order mark or a CR that no LF follows makes a bad line.
 - A block needs its `/N`, which has no sign or leading zero either.
 - Options are checked before a capture is read, and reading stops at the first thing that's wrong.
+- If a capture's file has changed by then, that's the reason given, and not a bad line.
+- A file on standard input is checked for changes even if part of it was read before the run, or it's
+  open for writing too. In those two cases, that takes a system that has /dev/stdin.

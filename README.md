@@ -81,6 +81,11 @@ to 65535, and bytes are 20 to 65535, all with no sign or leading zero. Blank lin
 are skipped. The first bad line is named, and nothing is replayed. A capture may have up to
 16,777,216 connections, and can't be used with `--traffic`, `--packets`, `--connections` or `--seed`.
 
+A file whose size or modification time changes while it's being read is refused, also with
+`--replay - < FILE`. One that's only renamed, renamed over or removed is charged as it was. The last
+line needs no ending, so **a capture that was already cut short can go unnoticed**, and so can a change
+that keeps both size and time.
+
 Both directions between two ends are one connection, which is charged to the end that's in a
 subscriber block. If both are, it's charged to the lower, and if neither is, to `other`. The block is
 100.64.0.0/10 unless you give your own, as in `--subscribers 10.0.0.0/8 --subscribers 192.0.2.7/32`.
@@ -154,7 +159,8 @@ In src/, dispatcher.stet and worker.stet are the two ends of a move, placement.s
 moving, balancer.stet has the policies, and gateway.stet puts them on threads, with the queues in
 inbox.stet. draws.stet makes the traffic's random choices, and payload.stet reads the payloads. Both
 do several at once, and plain.tests has the slow versions that they're compared with. capture.stet
-reads a capture, replay.stet sends it, and billing.stet adds up each subscriber's usage.
+reads a capture, input.stet checks that its file didn't change, replay.stet sends it, and
+billing.stet adds up each subscriber's usage.
 request.stet reads a `--reassign`, and agenda.stet carries it out or drops it. history.stet has the
 terms that the dispatcher's claims use, and dues.stet has billing's.
 
@@ -237,6 +243,8 @@ getting their results into the lines that are printed.
 - Replays and usage are compared with plain versions in the same way. test/replay.py checks the trace
   and the usage of real threads against the capture, from a file and from a pipe, and the usage of
   ten million lines. test/most_connections.sh tries the limit. Their memory was measured by hand.
+- That a changed capture is refused is only tested. Generated changes are made before each file
+  operation on a simulated disk, and test/changing.py changes real files, also as standard input.
 - Requested moves and dropped requests are compared with a plain version's, on simulated threads, for
   made-up and replayed traffic. test/trace.py checks 1,500 on real threads, and test/limits.sh counts
   the answers to 30,000.

@@ -9,6 +9,7 @@ import ./balancer { Policy }
 import ./billing { bill }
 import ./capture { Capture, read_capture }
 import ./gateway { Outcome }
+import ./input { read_unchanged }
 import ./packet { Connection }
 import ./report { dropped_line, each_usage_line, report }
 import ./request { Request }
@@ -70,7 +71,10 @@ fn Options.blocks(self) -> List<Block> {
 fn load_capture(options: Options) -> Frozen<Capture>? {
   file = try options.replay
   Frozen.of(
-    read_capture(io.reader_or_stdin(file.path()), options.scenario.buckets, options.blocks())
+    read_unchanged(
+      file.path(),
+      input => read_capture(input, options.scenario.buckets, options.blocks()),
+    )
   )
 }
 
