@@ -131,6 +131,25 @@ test "options that don't go with a replay, or need one, are refused by name" wit
   })
 }
 
+test "a second --replay is refused, and other options may still be repeated" with scenarios {
+  with_tool(() => {
+    tuesday = "100.64.0.10 50000 198.18.0.1 443 700\n"
+    write_file("monday", one_packet)
+    write_file("tuesday", tuesday)
+    expect_refused("--replay monday --replay tuesday --usage", "--replay")
+    expect_refused("--replay=monday --trace --replay monday", "--replay")
+    expect_refused("--replay - --replay=missing --usage", "--replay", one_packet)
+
+    write_file("both", one_packet + tuesday + "198.18.0.1 443 100.64.0.9 50000 150")
+    expect output_of("--replay both --usage --policy fixed --workers 3 --workers 1") == """
+      fixed usage subscriber=100.64.0.9 connections=1 packets=2 bytes=1650
+      fixed usage subscriber=100.64.0.10 connections=1 packets=1 bytes=700
+      fixed total packets=3 bytes=2350 imbalance=1.00 moves=0 workers=2350 audit=ok
+
+      """
+  })
+}
+
 test "a capture may be named like an option" with scenarios {
   with_tool(() => {
     write_file("--seed", one_packet)
