@@ -150,6 +150,32 @@ test "a second --replay is refused, and other options may still be repeated" wit
   })
 }
 
+type CaptureName = monday | tuesday | missing | dash
+data Naming { capture: CaptureName, is_joined: Bool, is_followed: Bool }
+type Namings = List<Naming> where 1 <= it.size <= 4
+
+test "a capture that the command line names is never left out of the usage" (namings: Namings)
+    with scenarios {
+  with_tool(() => {
+    write_file("monday", one_packet)
+    write_file("tuesday", one_packet)
+    var arguments = "--usage --policy fixed"
+    for naming in namings {
+      name = if naming.capture is :dash { "-" } else { naming.capture.name }
+      arguments.add(" --replay{if naming.is_joined { "=" } else { " " }}{name}")
+      if naming.is_followed { arguments.add(" --workers 2") }
+    }
+
+    if namings.size > 1 {
+      expect_refused(arguments, "--replay", one_packet)
+    } else if namings[0].capture is :missing {
+      expect_refused(arguments, "missing", one_packet)
+    } else {
+      expect output_of(arguments, one_packet).contains("total packets=1 bytes=1500 ")
+    }
+  })
+}
+
 test "a capture may be named like an option" with scenarios {
   with_tool(() => {
     write_file("--seed", one_packet)
