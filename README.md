@@ -86,6 +86,16 @@ A file whose size or modification time changes while it's being read is refused,
 line needs no ending, so **a capture that was already cut short can go unnoticed**, and so can a change
 that keeps both size and time.
 
+`--replay` can only be given once. To charge several captures together, pipe them in:
+
+```sh
+set -o pipefail   # flowmove can't tell that a file was missing, so let the pipeline fail
+awk 1 monday tuesday | tmp/main --replay - --usage
+```
+
+Unlike `cat`, `awk 1` ends each file's last line. A pipe hides any change to the files, so wait until
+they're finished.
+
 Both directions between two ends are one connection, which is charged to the end that's in a
 subscriber block. If both are, it's charged to the lower, and if neither is, to `other`. The block is
 100.64.0.0/10 unless you give your own, as in `--subscribers 10.0.0.0/8 --subscribers 192.0.2.7/32`.

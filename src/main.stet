@@ -42,13 +42,19 @@ fn read_options() -> Options {
   for request in options.requests { check_request(request, options.scenario) }
   if options.replay is none { return options }
 
-  // Only the arguments show whether an option was given its default value. One that looks like an
-  // option is one, since cli refuses it as a separate value.
+  // Only the arguments show whether an option was repeated, or given its default value. One that
+  // looks like an option is one, since cli refuses it as a separate value.
+  var replay_count = 0
   for argument in Env.args() {
     (name, _) = argument.cut('=')
+    if name == "--replay" { replay_count += 1 }
     if made_up_options.has(name) {
       fail cli.invalid("flowmove", "--replay can't be used with {name}")
     }
+  }
+
+  if replay_count > 1 {
+    fail cli.invalid("flowmove", "--replay can only be given once")
   }
 
   options
