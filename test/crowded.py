@@ -1,0 +1,35 @@
+#!/usr/bin/env python3
+"""Crowds a run's threads onto one core, as other programs can, and checks that they don't waste it.
+
+It goes by CPU time, so the scripts that run beside it don't matter.
+"""
+import os
+import subprocess
+
+os.sched_setaffinity(0, [max(os.sched_getaffinity(0))])
+
+
+def cpu_seconds(options, core_count):
+    """The program believes that it has `core_count` cores. It exits with 0 only if its audits pass."""
+    process = subprocess.Popen(
+        [os.environ["PROGRAM"], *options.split()],
+        env={**os.environ, "STET_CORES": str(core_count)}, stdout=subprocess.DEVNULL,
+    )
+    _, status, usage = os.wait4(process.pid, 0)
+    assert status == 0, options
+    return usage.ru_utime + usage.ru_stime
+
+
+# Each of the short runs takes about a quarter of this.
+limit = cpu_seconds("--packets 3000000 --queue 64", 1)
+
+for options in [
+    "--queue 2 --batch 32 --packets 200000",
+    "--queue 1 --batch 256 --packets 400000",
+    "--queue 1 --batch 1 --packets 15000",
+    "--queue 1 --batch 8 --packets 80000 --workers 1",
+    "--window 10 --cooldown 0 --packets 30000",
+]:
+    for core_count in (1, 4):
+        seconds = cpu_seconds(options, core_count)
+        assert seconds < limit, (options, core_count, seconds, limit)
