@@ -258,6 +258,54 @@ test "a run's handover delays and its duration are what the workers' backlogs ma
   expect outcome.elapsed == busy_until.max()
 }
 
+// A clock for threads that all share one core. Each reading takes a microsecond from all of them.
+locked type OneCore { readings: Int = 0 }
+
+OneCore is Clock {
+  fn monotonic(edit self) -> MonotonicTime {
+    @readings += 1
+    Clock.monotonic() + @readings * 1us
+  }
+
+  forward now, monotonic_micros
+}
+
+type Batch = Int where 1 <= it <= 8
+
+test "on a shared core, looking at the queues adds little to a run, whatever their size" (
+  policy: Policy,
+  traffic: Pattern,
+  batch: Batch,
+  workers: Few,
+  queue_size: Few,
+) {
+  scenario = Scenario {
+    ..small,
+    traffic,
+    packets: 200 * batch,
+    window: 100,
+    batch,
+    workers,
+    queue: queue_size,
+  }
+
+  [sleeping, looking] = [0, 30].map(polls => with Clock = OneCore {} {
+    run(
+      scenario,
+      none,
+      policy,
+      [],
+      polls,
+      _ => {},
+      (_, _) => { _ = tasks.sleep(1ms) },
+      _ => [],
+    ).elapsed
+  }) else panic("there are two runs")
+
+  // Each thread has to look in vain once to find out, and 30 looks take it 2 ms.
+  expect looking < sleeping * 5 / 4 + (workers + 1) * 2ms
+}
+
 test "in any order of the threads, a replay matches the plain one as its buckets move" {
   settings = Scenario { ..small, batch: each(1, 4), queue: 1 }
   lines = plain.random_lines(1, 60)

@@ -9,6 +9,9 @@ import ./scenario { Positive }
 import ./worker { Message }
 
 // There's an Inbox for each worker, with its own lock, and the first argument picks one.
+//
+// No operation wakes a thread. On a shared core, that thread could take over at once, and spin on
+// the lock that its waker still holds.
 pub locked port Inboxes = Inbox { offer, collect, close }
 
 pub type Inbox {
@@ -69,6 +72,7 @@ pub fn Inbox.offer(
     and @is_closed == old @is_closed
   claim (result is none) == messages.is_empty()
   claim if result is not none and will_sleep { @room.has_sleeper }
+  claim never uses tasks
 
   while @messages.size + @taken_ahead < @capacity and take messages.pop_front() is some(message) {
     @messages.push_back(message)
@@ -102,6 +106,7 @@ pub fn Inbox.collect(
   // The worker is only told to stop once it has had every message.
   claim (result is none) == (not (old @messages).is_empty() or @is_closed)
   claim if result is not none and will_sleep { @arrival.has_sleeper }
+  claim never uses tasks
 
   while messages.size < @capacity.ceil_div(2) and take @messages.pop_front() is some(message) {
     messages.push_back(message)
@@ -117,6 +122,7 @@ pub fn Inbox.collect(
 
 pub fn Inbox.close(edit self, _worker: Int) {
   claim @is_closed and identical(@messages, old @messages)
+  claim never uses tasks
 
   @is_closed = true
   @arrival.ring()
