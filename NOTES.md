@@ -12,9 +12,10 @@ None.
    below where the busier one was. So a move never raises the highest load, and a tie is refused.
    That goes for a requested move too.
 4. A bucket never moves during its cooling-off period, even on request.
-5. A run always ends: no size of queue or batch makes the threads wait for each other forever.
+5. A run always ends: no size of queue or batch makes the threads wait for each other forever, or
+   makes a run collapse when other programs are using the cores.
 6. Policies are compared fairly. The same options give each the same packets, even from a pipe, and
-   give the same moves and `--usage` lines on every run.
+   give the same moves and `--usage` lines on every run, however busy the machine is.
 7. Every byte of a capture is charged exactly once, to the right subscriber or to `other`, whatever
    the policy and however often buckets move, or else the run is refused.
 8. Under each policy, every `--reassign` request is either carried out once or reported as dropped.

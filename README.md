@@ -33,7 +33,10 @@ patient   5,000,000 packets and 4,377,296,549 bytes, in order and exact
 
 Delays, held packets and speed are measured on real threads, so they vary. The rest repeats exactly.
 These figures are from four cores, and each worker and the dispatcher want a core of their own.
-If they have one, they keep it busy for a moment while they wait, since waking a thread is slow.
+If they have one, they keep it busy for a moment while they wait, since waking a thread is slow. A
+thread that does that in vain sleeps at once for a while, so other programs only slow a run a few
+times over. `--queue 2 --batch 32` takes 1 s alone, 2 s beside one busy program and 3 s beside two,
+and four copies at once take 5 s.
 A worker reads several connections' payloads at once, but each connection's in order. So once the
 load is even, the busiest connection sets the speed.
 
@@ -167,10 +170,10 @@ state, so it includes any wait for room in a queue.
 
 In src/, dispatcher.stet and worker.stet are the two ends of a move, placement.stet has the rule for
 moving, balancer.stet has the policies, and gateway.stet puts them on threads, with the queues in
-inbox.stet. draws.stet makes the traffic's random choices, and payload.stet reads the payloads. Both
-do several at once, and plain.tests has the slow versions that they're compared with. capture.stet
-reads a capture, input.stet checks that its file didn't change, replay.stet sends it, and
-billing.stet adds up each subscriber's usage.
+inbox.stet. poller.stet decides how long a thread looks at a queue before it sleeps. draws.stet makes
+the traffic's random choices, and payload.stet reads the payloads. Both do several at once, and
+plain.tests has the slow versions that they're compared with. capture.stet reads a capture, input.stet
+checks that its file didn't change, replay.stet sends it, and billing.stet adds up each subscriber's usage.
 request.stet reads a `--reassign`, and agenda.stet carries it out or drops it. history.stet has the
 terms that the dispatcher's claims use, and dues.stet has billing's.
 
@@ -217,6 +220,7 @@ getting their results into the lines that are printed.
   worker has collected behind its current one.
 - A thread is only marked as asleep while it has nothing to do, and never both of a queue's at once.
   That it really wakes when the mark is cleared is only tested.
+- A worker's queue never wakes a thread while it holds its lock.
 
 **The workers**
 - Given a batch, a worker counts it and then passes it on, once and unchanged. It's only tested that
@@ -263,6 +267,8 @@ getting their results into the lines that are printed.
 - A run's count of held packets has to be between the fewest and the most that its moves allow, on
   simulated and real threads. The two are the same for windows of up to 64 packets.
 - A whole run's handover delays and duration have to be a model's, on a simulated clock.
+- Speed on shared cores is tested on a simulated clock, and by test/crowded.py on one real core.
+  slow/shared_machine.sh times runs beside busy programs, and the gate doesn't run it.
 - A simulated run that's ten times as long has to end with no more memory, give or take a kilobyte.
 - Every run checks each packet's sequence number, and audits each connection's packets and bytes
   against the traffic's own record. It panics if a packet or a marker reaches a worker that doesn't

@@ -17,6 +17,7 @@ import ./imbalance { Imbalance }
 import ./inbox { Inbox, Inboxes }
 import ./packet { Packet, WorkerId }
 import ./placement { Move, Placement, changes_in }
+import ./poller { Poller }
 import ./request { Request }
 import ./scenario { Positive, Scenario }
 import ./source { Source }
@@ -28,8 +29,8 @@ fn burst_size(scenario: Scenario) -> Positive {
   Int((i128(scenario.batch) * scenario.queue / 2).clamp(64, 2048))
 }
 
-// How many times a thread looks at a queue before it sleeps. Looking only helps if the thread that
-// it's waiting for has a core of its own.
+// The most times that a thread looks at a queue before it sleeps. Looking only helps if the thread
+// that it's waiting for can have a core of its own.
 pub fn polls_for(scenario: Scenario, core_count: Int) -> Size {
   if scenario.workers < core_count { 100 } else { 0 }
 }
@@ -127,9 +128,9 @@ locked port Threads = cores.Crew<Worker>
 
 fn run_worker(take worker: Worker, polls: Size, on_leave: fn(WorkerId, [Packet])) {
   id = worker.id
-  var messages = Deque<Message>(), spares = List<List<Packet>>()
+  var messages = Deque<Message>(), spares = List<List<Packet>>(), poller = Poller.new(polls)
   loop {
-    if messages.is_empty() { inbox.receive(id, edit messages, edit spares, polls) }
+    if messages.is_empty() { inbox.receive(id, edit messages, edit spares, edit poller) }
     message = messages.pop_front() else break
     handover = worker.handle(message, Clock.monotonic(), batch => {
       on_leave(id, batch)
@@ -152,7 +153,7 @@ type Front {
   agenda: Agenda,
   imbalance: Imbalance,
   burst_size: Positive,
-  polls: Size,
+  poller: Poller,
 
   // The messages for each worker, while they're being delivered.
   outgoing: List<Deque<Message>>,
@@ -232,7 +233,7 @@ fn run_front(
     agenda: Agenda.new(requests),
     imbalance: Imbalance.new(scenario.workers, scenario.packets.ceil_div(scenario.window)),
     burst_size: burst_size(scenario),
-    polls,
+    poller: Poller.new(polls),
     outgoing: List.filled_by(scenario.workers, _ => Deque<Message>()),
     started: Clock.monotonic(),
   }
@@ -259,7 +260,7 @@ fn run_front(
   }
 
   front.agenda.close()
-  for id in 0..scenario.workers { Inboxes.close(id) }
+  for id in 0..scenario.workers { inbox.close(id) }
   front
 }
 
@@ -400,7 +401,7 @@ fn Front.deliver(edit self) {
     }
 
     if not @outgoing[worker].is_empty() {
-      inbox.send(worker, edit @outgoing[worker], edit @dispatcher.spares, @polls)
+      inbox.send(worker, edit @outgoing[worker], edit @dispatcher.spares, edit @poller)
     }
   }
 }

@@ -5,13 +5,14 @@
 // to wait keeps looking for a while before it sleeps.
 import tasks { Notify }
 import ./packet { Packet, WorkerId }
+import ./poller { Poller }
 import ./scenario { Positive }
 import ./worker { Message }
 
 // There's an Inbox for each worker, with its own lock, and the first argument picks one.
 //
 // No operation wakes a thread. On a shared core, that thread could take over at once, and spin on
-// the lock that its waker still holds.
+// the lock that its waker still holds. So each one tells its caller whom to wake.
 pub locked port Inboxes = Inbox { offer, collect, close }
 
 pub type Inbox {
@@ -38,13 +39,15 @@ pub type Inbox {
   }
   claim not (@room.has_sleeper and @arrival.has_sleeper)
 
-// Wakes a thread, but only if it has said that it's going to sleep.
+// A thread is only woken if it has said that it's going to sleep.
 type Bell { notify: Notify, has_sleeper: Bool = false }
 
-fn Bell.ring(edit self) {
-  if @has_sleeper { @notify.wake_all() }
-  @has_sleeper = false
+fn Bell.take_sleeper(edit self) -> Notify? {
+  if replace(edit @has_sleeper, false) { @notify } else { none }
 }
+
+// What's left for a thread to do once it has let go of the lock.
+pub data Turn { to_wake: Notify?, to_wait_on: Notify? }
 
 pub fn Inbox.new(capacity: Positive) -> Inbox {
   claim result.capacity == capacity and result.messages.is_empty() and not result.is_closed
@@ -60,7 +63,7 @@ pub fn Inbox.offer(
   edit messages: Deque<Message>,
   edit spares: List<List<Packet>>,
   will_sleep: Bool,
-) -> Notify? {
+) -> Turn {
   // Messages join the back of the queue in order, and those that don't fit are left in order.
   claim identical(
     @messages.items() + messages.items(),
@@ -70,19 +73,20 @@ pub fn Inbox.offer(
   claim @capacity == old @capacity
     and @taken_ahead == old @taken_ahead
     and @is_closed == old @is_closed
-  claim (result is none) == messages.is_empty()
-  claim if result is not none and will_sleep { @room.has_sleeper }
+  claim (result.to_wait_on is none) == messages.is_empty()
+  claim if result.to_wait_on is not none and will_sleep { @room.has_sleeper }
+  claim (result.to_wake is not none) == (old @arrival.has_sleeper and not @arrival.has_sleeper)
   claim never uses tasks
 
   while @messages.size + @taken_ahead < @capacity and take messages.pop_front() is some(message) {
     @messages.push_back(message)
-    @arrival.ring()
   }
 
   while take @spares.pop() is some(spare) { spares.push(spare) }
-  if messages.is_empty() { return none }
+  to_wake: Notify? = if @messages.is_empty() { none } else { @arrival.take_sleeper() }
+  if messages.is_empty() { return Turn { to_wake, to_wait_on: none } }
   @room.has_sleeper = will_sleep
-  @room.notify
+  Turn { to_wake, to_wait_on: @room.notify }
 }
 
 // Moves out up to half of the capacity, so that the rest can be refilled meanwhile, and moves in
@@ -93,7 +97,7 @@ pub fn Inbox.collect(
   edit messages: Deque<Message>,
   edit spares: List<List<Packet>>,
   will_sleep: Bool,
-) -> Notify? {
+) -> Turn {
   require messages.is_empty()
 
   // Messages leave the front of the queue in order, and all but the first still use up room.
@@ -104,8 +108,9 @@ pub fn Inbox.collect(
     and @is_closed == old @is_closed
 
   // The worker is only told to stop once it has had every message.
-  claim (result is none) == (not (old @messages).is_empty() or @is_closed)
-  claim if result is not none and will_sleep { @arrival.has_sleeper }
+  claim (result.to_wait_on is none) == (not (old @messages).is_empty() or @is_closed)
+  claim if result.to_wait_on is not none and will_sleep { @arrival.has_sleeper }
+  claim (result.to_wake is not none) == (old @room.has_sleeper and not @room.has_sleeper)
   claim never uses tasks
 
   while messages.size < @capacity.ceil_div(2) and take @messages.pop_front() is some(message) {
@@ -114,18 +119,20 @@ pub fn Inbox.collect(
 
   while take spares.pop() is some(spare) { @spares.push(spare) }
   @taken_ahead = max(messages.size - 1, 0)
-  @room.ring()
-  if not messages.is_empty() or @is_closed { return none }
+  to_wake = @room.take_sleeper()
+  if not messages.is_empty() or @is_closed { return Turn { to_wake, to_wait_on: none } }
   @arrival.has_sleeper = will_sleep
-  @arrival.notify
+  Turn { to_wake, to_wait_on: @arrival.notify }
 }
 
-pub fn Inbox.close(edit self, _worker: Int) {
+// Returns whom to wake.
+pub fn Inbox.close(edit self, _worker: Int) -> Notify? {
   claim @is_closed and identical(@messages, old @messages)
+  claim (result is not none) == old @arrival.has_sleeper
   claim never uses tasks
 
   @is_closed = true
-  @arrival.ring()
+  @arrival.take_sleeper()
 }
 
 // Empties `messages` into a worker's queue, and waits while that's full.
@@ -133,11 +140,14 @@ pub fn send(
   worker: WorkerId,
   edit messages: Deque<Message>,
   edit spares: List<List<Packet>>,
-  polls: Size,
+  edit poller: Poller,
 ) {
   claim before Inboxes.offer(to, _, _, _) { to == worker }
 
-  keep_trying(polls, will_sleep => Inboxes.offer(worker, edit messages, edit spares, will_sleep))
+  keep_trying(
+    edit poller,
+    will_sleep => Inboxes.offer(worker, edit messages, edit spares, will_sleep),
+  )
   if not messages.is_empty() { panic("nothing cancels the dispatcher") }
 }
 
@@ -146,24 +156,33 @@ pub fn receive(
   worker: WorkerId,
   edit messages: Deque<Message>,
   edit spares: List<List<Packet>>,
-  polls: Size,
+  edit poller: Poller,
 ) {
   claim before Inboxes.collect(from, _, _, _) { from == worker }
 
-  keep_trying(polls, will_sleep => Inboxes.collect(worker, edit messages, edit spares, will_sleep))
+  keep_trying(
+    edit poller,
+    will_sleep => Inboxes.collect(worker, edit messages, edit spares, will_sleep),
+  )
 }
 
-// Reading the clock this many times takes a microsecond or two, and leaves the lock alone.
-const pause_length = 64
+// Tells a worker that it will get no more messages.
+pub fn close(worker: WorkerId) { wake(Inboxes.close(worker)) }
+
+fn wake(sleeper: Notify?) {
+  if sleeper is some(notify) { notify.wake_all() }
+}
+
+// Wakes the other thread if need be, and returns what this one has to wait on.
+fn Turn.finish(self) -> Notify? {
+  wake(@to_wake)
+  @to_wait_on
+}
 
 // It gives up if the thread is canceled, as the workers are when another of them can't start.
-fn keep_trying(polls: Size, attempt: fn(Bool) -> Notify?) {
-  for _ in 0..polls {
-    if attempt(false) is none { return }
-    for _ in 0..pause_length { _ = Clock.monotonic() }
-  }
-
-  while attempt(true) is some(notify) {
+fn keep_trying(edit poller: Poller, attempt: fn(Bool) -> Turn) {
+  if poller.poll(() => attempt(false).finish() is none) { return }
+  while attempt(true).finish() is some(notify) {
     match notify.wait() {
       :woke => {}
       :canceled => return
