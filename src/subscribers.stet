@@ -1,4 +1,5 @@
 // Which addresses are subscribers', and so which end of a connection is its subscriber's.
+import cost
 import ./address { Endpoint, dotted, lower_first, parse_address, parse_number }
 import ./packet { Connection }
 
@@ -33,6 +34,9 @@ fn Block.size(self) -> Int { 1 << (32 - @prefix_length) }
 pub fn Block.has(self, address: u32) -> Bool { @first <= address < @first + @size() }
 
 pub fn is_subscriber(address: u32, blocks: [Block]) -> Bool {
+  // It's asked for every connection, so it can't afford to go through a long list of blocks.
+  claim cost.steps() <= 100
+
   blocks.any(block => block.has(address))
 }
 
