@@ -102,6 +102,8 @@ they're finished.
 Both directions between two ends are one connection, which is charged to the end that's in a
 subscriber block. If both are, it's charged to the lower, and if neither is, to `other`. The block is
 100.64.0.0/10 unless you give your own, as in `--subscribers 10.0.0.0/8 --subscribers 192.0.2.7/32`.
+Blocks may overlap, repeat and come in any order. Listing 20,000 subscribers one by one takes about 1.4
+times as long as giving one block.
 
 A capture is read once and kept in memory, at 8 bytes for each packet and about 100 for each
 connection. `--usage` adds about 45 bytes for each subscriber under each policy. With all four:
@@ -236,6 +238,8 @@ getting their results into the lines that are printed.
 **Replays and usage**
 - Both directions give the same connection. Its subscriber end is the one that's found in a block,
   or the lower if both or neither are. Which addresses a block has is only tested.
+- An address is found exactly when one of the given blocks has it, and that takes at most 100 steps,
+  however many there are. test/many_blocks.py times a whole run with 20,000.
 - Each packet's line adds one packet to the end of the capture, with that line's size and ends, and
   its slot is its own connection's. Splitting and parsing the lines is only tested.
 - A replay makes the capture's packets in order, each with its own size and slot, and numbers each

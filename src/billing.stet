@@ -2,7 +2,7 @@
 import ./bucket { Bucket }
 import ./dues { charged, due, due_at_worker, due_in_bucket }
 import ./packet { Connection }
-import ./subscribers { Block, is_subscriber }
+import ./subscribers { Blocks, is_subscriber }
 import ./worker { Worker }
 
 pub type Account = subscriber(u32) | other
@@ -11,7 +11,7 @@ pub data Charge { connections: Int = 0, packets: Int = 0, bytes: Int = 0 }
 // The accounts that have had traffic, in numeric order, with `other` last.
 pub type Bill = List<(Account, Charge)>
 
-pub fn bill(workers: [Worker], connections_by_bucket: [List<Connection>], blocks: [Block]) -> Bill {
+pub fn bill(workers: [Worker], connections_by_bucket: [List<Connection>], blocks: Blocks) -> Bill {
   // An account is charged the bytes of just its own connections, whichever workers have them.
   claim every line in result {
     line.1.bytes == due(line.0, workers, connections_by_bucket, blocks)
@@ -36,7 +36,7 @@ pub fn bill(workers: [Worker], connections_by_bucket: [List<Connection>], blocks
 fn charges_for(
   workers: [Worker],
   connections_by_bucket: [List<Connection>],
-  blocks: [Block],
+  blocks: Blocks,
 ) -> Map<Account, Charge> {
   claim every account: Account {
     charged(result, account) == due(account, workers, connections_by_bucket, blocks)
@@ -65,7 +65,7 @@ fn charge_bucket(
   edit charges: Map<Account, Charge>,
   bucket: Bucket,
   connections: [Connection],
-  blocks: [Block],
+  blocks: Blocks,
 ) {
   require connections.size == bucket.size()
   claim every account: Account {
@@ -90,7 +90,7 @@ fn charge_bucket(
 }
 
 // If either end is in a block, the subscriber's end is, so the server's needn't be looked at.
-fn account_of(connection: Connection, blocks: [Block]) -> Account {
+fn account_of(connection: Connection, blocks: Blocks) -> Account {
   if is_subscriber(connection.subscriber, blocks) {
     :subscriber(connection.subscriber)
   } else {

@@ -6,14 +6,14 @@ import ./address { Endpoint, lower_first }
 import ./capture_line { Line, Mistake, parse_line }
 import ./packet { BucketCount, Connection, PacketSize, bucket_of, flow_of, slot_of }
 import ./scenario { ConnectionCount, Scenario, max_connections }
-import ./subscribers { Block, connection_between }
+import ./subscribers { Blocks, connection_between }
 import ./traffic { Sent }
 
 // There's one for every packet, so it's kept to 8 bytes. `sender` is a position in the records.
 pub data Arrival { sender: u32, size: PacketSize }
 
 pub type Capture {
-  blocks: List<Block>,
+  blocks: Blocks,
   pub readonly arrivals: List<Arrival> = [],
 
   // What each connection sends, by its ends, the lower first. It's added up as the lines are read,
@@ -42,7 +42,7 @@ pub BadCapture is Shown {
   }
 }
 
-pub fn Capture.new(bucket_count: BucketCount, blocks: [Block]) -> Capture {
+pub fn Capture.new(bucket_count: BucketCount, blocks: Blocks) -> Capture {
   Capture { blocks, connections_by_bucket: List.filled(bucket_count, List<Connection>()) }
 }
 
@@ -89,7 +89,7 @@ pub fn Capture.scenario(self, settings: Scenario) -> Scenario {
   }
 }
 
-pub fn read_capture(take input: io.Reader, bucket_count: BucketCount, blocks: [Block]) -> Capture {
+pub fn read_capture(take input: io.Reader, bucket_count: BucketCount, blocks: Blocks) -> Capture {
   var capture = Capture.new(bucket_count, blocks), number = 0
   while next_line(edit input) is some(text) {
     number += 1

@@ -1,11 +1,11 @@
 import system { FakeDisk }
-import ./subscribers { default_block }
+import ./subscribers { Blocks, default_block }
 
 with Fs, Disk, FileInfo, FileControl = FakeDisk.new()
 
 fn capture_of(text: [u8]) -> Capture {
   io.save("capture.txt", text)
-  read_capture(io.reader("capture.txt"), 256, [default_block])
+  read_capture(io.reader("capture.txt"), 256, Blocks.new([default_block]))
 }
 
 const up = "100.64.0.10 50000 198.18.0.1 443 20"
@@ -47,7 +47,7 @@ test "a capture needs a packet" {
 
 test "at the limit, only a new connection is refused" {
   lines = [up, down, lookup].filter_map(text => parse_line(text))
-  var capture = Capture.new(1, [])
+  var capture = Capture.new(1, Blocks.new([]))
   capture.add(lines[0], limit: 1)
   capture.add(lines[1], limit: 1)
   expect capture.add(lines[2], limit: 1) fails :too_many_connections(1)

@@ -2,15 +2,15 @@
 import ./billing { Account, Charge }
 import ./bucket { Bucket }
 import ./packet { Connection, Slot }
-import ./subscribers { Block }
+import ./subscribers { Blocks }
 import ./worker { Worker }
 
 pub spec fn charged(charges: Map<Account, Charge>, account: Account) -> Int {
   charges.get(account)?.bytes else 0
 }
 
-spec fn is_charged_to(account: Account, connection: Connection, blocks: [Block]) -> Bool {
-  is_in_block = any block in blocks { block.has(connection.subscriber) }
+spec fn is_charged_to(account: Account, connection: Connection, blocks: Blocks) -> Bool {
+  is_in_block = any block in blocks.given { block.has(connection.subscriber) }
   match account {
     :subscriber(address) => is_in_block and address == connection.subscriber
     :other => not is_in_block
@@ -21,7 +21,7 @@ pub spec fn due_in_bucket(
   account: Account,
   bucket: Bucket,
   connections: [Connection],
-  blocks: [Block],
+  blocks: Blocks,
 ) -> Int {
   last = connections.last() else return 0
   due_in_bucket(account, bucket, connections[..connections.size - 1], blocks)
@@ -36,7 +36,7 @@ pub spec fn due_at_worker(
   account: Account,
   buckets: [Bucket?],
   connections_by_bucket: [List<Connection>],
-  blocks: [Block],
+  blocks: Blocks,
 ) -> Int {
   last = buckets.last() else return 0
   due_at_worker(account, buckets[..buckets.size - 1], connections_by_bucket, blocks)
@@ -52,7 +52,7 @@ pub spec fn due(
   account: Account,
   workers: [Worker],
   connections_by_bucket: [List<Connection>],
-  blocks: [Block],
+  blocks: Blocks,
 ) -> Int {
   workers.sum(worker => due_at_worker(account, worker.buckets, connections_by_bucket, blocks))
 }

@@ -7,7 +7,7 @@ import ./capture_line { Line }
 import ./packet { Connection }
 import ./plain
 import ./scenario { Pattern }
-import ./subscribers { default_block }
+import ./subscribers { Blocks, default_block }
 import ./traffic { connections_by_bucket }
 
 // What the outside world sees, in the order that it happens.
@@ -27,7 +27,7 @@ const shortest_burst = 64
 data Counts { moves: Int, held: Int, holdable: Int, reasons: Set<Reason> }
 
 fn capture_of(lines: [Line], settings: Scenario) -> Frozen<Capture> {
-  var capture = Capture.new(settings.buckets, [default_block])
+  var capture = Capture.new(settings.buckets, Blocks.new([default_block]))
   for line in lines { capture.add(line) }
   Frozen.of(capture)
 }
@@ -86,7 +86,8 @@ fn expect_same_as_plain(
     == arrived.group_by(packet => packet.connection)
 
   expect usages(ending.workers, connections) == plain.usages(arrived, scenario.work)
-  expect billing.bill(ending.workers, connections, [default_block]) == plain.bill(arrived)
+  expect billing.bill(ending.workers, connections, Blocks.new([default_block]))
+    == plain.bill(arrived)
 
   outcome = ending.outcome(policy)
   expect moves == plain_moves and outcome.handover_delays.count() == moves.size

@@ -14,7 +14,7 @@ import ./packet { Connection }
 import ./report { dropped_line, each_usage_line, report }
 import ./request { Request }
 import ./scenario { Scenario }
-import ./subscribers { Block, default_block }
+import ./subscribers { Block, Blocks, default_block }
 import ./trace { Printer, Trace, leave_lines, move_line }
 import ./traffic { connections_by_bucket }
 
@@ -70,8 +70,8 @@ fn check_request(request: Request, scenario: Scenario) {
   }
 }
 
-fn Options.blocks(self) -> List<Block> {
-  if @subscribers.is_empty() { [default_block] } else { @subscribers }
+fn Options.blocks(self) -> Blocks {
+  if @subscribers.is_empty() { Blocks.new([default_block]) } else { Blocks.new(@subscribers) }
 }
 
 fn load_capture(options: Options) -> Frozen<Capture>? {

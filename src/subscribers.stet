@@ -33,15 +33,68 @@ fn Block.size(self) -> Int { 1 << (32 - @prefix_length) }
 
 pub fn Block.has(self, address: u32) -> Bool { @first <= address < @first + @size() }
 
-pub fn is_subscriber(address: u32, blocks: [Block]) -> Bool {
+// The addresses from `first` up to, but not including, `end`.
+data Span { first: u32, end: Int }
+
+// Any blocks, merged and sorted so that an address can be found by halving.
+pub type Blocks { pub readonly given: ProofOnly<List<Block>>, spans: List<Span> }
+  claim are_apart(@spans)
+  claim every address: u32 {
+    is_in_spans(address, @spans) == is_in_blocks(address, @given)
+  }
+
+spec fn are_apart(spans: [Span]) -> Bool {
+  every j, later in spans {
+    later.first < later.end and every i in 0..j { spans[i].end < later.first }
+  }
+}
+
+spec fn is_in_spans(address: u32, spans: [Span]) -> Bool {
+  any span in spans { span.first <= address < span.end }
+}
+
+spec fn is_in_blocks(address: u32, blocks: [Block]) -> Bool {
+  any block in blocks { block.has(address) }
+}
+
+pub fn Blocks.new(given: [Block]) -> Blocks {
+  claim result.given == given
+
+  sorted = given.sorted_by(block => block.first)
+  var spans = List<Span>()
+  for done, block in sorted {
+    invariant are_apart(spans)
+    invariant every span in spans {
+      every later in sorted[done..] { span.first <= later.first }
+    }
+
+    invariant every address: u32 {
+      is_in_spans(address, spans) == is_in_blocks(address, sorted[..done])
+    }
+
+    end = block.first + block.size()
+    if edit spans.last() is some(last) and block.first <= last.end {
+      last.end = max(last.end, end)
+    } else {
+      spans.push(Span { first: block.first, end })
+    }
+  }
+
+  Blocks { given: proof_only(given), spans }
+}
+
+pub fn is_subscriber(address: u32, blocks: Blocks) -> Bool {
+  claim result == is_in_blocks(address, blocks.given)
+
   // It's asked for every connection, so it can't afford to go through a long list of blocks.
   claim cost.steps() <= 100
 
-  blocks.any(block => block.has(address))
+  count = blocks.spans.partition_point(span => span.first <= address)
+  count > 0 and address < blocks.spans[count - 1].end
 }
 
 // The subscriber's end is the one that's in a block. If both or neither are, it's the lower.
-pub fn connection_between(one: Endpoint, other: Endpoint, blocks: [Block]) -> Connection {
+pub fn connection_between(one: Endpoint, other: Endpoint, blocks: Blocks) -> Connection {
   spec own = Endpoint { address: result.subscriber, port: result.subscriber_port }
   spec far = Endpoint { address: result.server, port: result.server_port }
   claim (own, far) == (one, other) or (own, far) == (other, one)
@@ -62,6 +115,6 @@ pub fn connection_between(one: Endpoint, other: Endpoint, blocks: [Block]) -> Co
   }
 }
 
-pub proof fn directions_share_a_connection(one: Endpoint, other: Endpoint, blocks: List<Block>) {
+pub proof fn directions_share_a_connection(one: Endpoint, other: Endpoint, blocks: Blocks) {
   claim connection_between(one, other, blocks) == connection_between(other, one, blocks)
 }

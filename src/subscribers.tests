@@ -25,9 +25,28 @@ test "a bad block is refused" {
   }
 }
 
+type Offset = Int where 0 <= it < 32
+type HostBits = Int where 0 <= it <= 4
+
+// The blocks are all among the first or the last 32 addresses, so they often touch or overlap.
+test "an address is a subscriber's just if it starts with the bits of a block" (
+  drawn: List<(Offset, HostBits)>,
+  is_at_top: Bool,
+) {
+  base = if is_at_top { (1 << 32) - 32 } else { 0 }
+  blocks = Blocks.new(drawn.map(((offset, bits)) => {
+    block_of("{dotted(u32(base + ((offset >> bits) << bits)))}/{32 - bits}")
+  }))
+
+  for at in 0..32 {
+    expected = drawn.any(((offset, bits)) => (offset >> bits) == (at >> bits))
+    expect is_subscriber(u32(base + at), blocks) == expected
+  }
+}
+
 // Returns the subscriber's end, which has to be the same whichever end sends.
 fn subscriber_end(one: Str, one_port: u16, other: Str, other_port: u16) -> Text {
-  blocks = [block_of("10.0.0.0/8"), block_of("10.1.0.0/16")]
+  blocks = Blocks.new([block_of("10.0.0.0/8"), block_of("10.1.0.0/16")])
   a = Endpoint { address: address_of(one), port: one_port }
   b = Endpoint { address: address_of(other), port: other_port }
   connection = connection_between(a, b, blocks)
