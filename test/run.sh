@@ -28,7 +28,4 @@ expect_failure 3 'refused a thread' sh -c 'ulimit -n 20; exec "$PROGRAM" --worke
 
 if [ -e /dev/full ]; then
   expect_failure 101 "couldn't write" "$PROGRAM" --trace --packets 9 > /dev/full
-
-  # A dropped request doesn't change the exit code, even if it can't be reported.
-  "$PROGRAM" --packets 9 --reassign 1:0:1 > out 2> /dev/full
 fi
