@@ -5,6 +5,7 @@
 import cli
 import cores
 import io
+import unix { Stderr }
 import ./balancer { Policy }
 import ./billing { bill }
 import ./capture { Capture, read_capture }
@@ -139,6 +140,11 @@ fn main() -> u8 {
   // Each policy's dropped requests are printed, and only once.
   claim after run(_, _, _, _) returned outcome { print_dropped(outcome) called }
   claim before print_dropped(_) { print_dropped.calls.size < run.calls.size }
+
+  // Exit code 0 means that nothing that was meant for standard error was lost.
+  claim if result == 0 {
+    every Stderr.write(_) returned answer { answer is :done }
+  }
 
   options = read_options() catch e { return cli.report(e) }
   capture = load_capture(options) catch e { return io.report(2, "flowmove: {e}") }
