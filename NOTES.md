@@ -18,7 +18,8 @@ None.
    give the same moves and `--usage` lines on every run, however busy the machine is.
 7. Every byte of a capture is charged exactly once, to the right subscriber or to `other`, whatever
    the policy and however often buckets move, or else the run is refused.
-8. Under each policy, every `--reassign` request is either carried out once or reported as dropped.
+8. Under each policy, every `--reassign` request is either carried out once or reported as dropped. If
+   a drop can't be reported, the exit code isn't 0.
 
 ## Other rules
 - A worker's measured load is the bytes that arrived for its buckets in the last window of packets,
@@ -34,6 +35,7 @@ None.
 - A requested move starts a cooling-off period, so a bucket moves at most once in a round. A dropped
   request changes nothing, and isn't tried again. One that's given twice is two requests.
 - A policy's dropped requests are reported when its run ends, by round and then in the order given.
+- After a dropped request's line is lost, the others are still tried. A failed audit still exits with 1.
 - A dropped request has one reason, the first of these that applies: no packets follow its round,
   the bucket is already there, it's cooling off, or the move wouldn't help.
 - A round ends once the busiest worker has no bucket that may move. Ties go to the lowest number.

@@ -47,7 +47,7 @@ load is even, the busiest connection sets the speed.
     tmp/main --policy best-fit --packets 20 --window 10 --trace   # every move and packet
 
 It exits with 1 if an audit fails, 2 for a wrong option or a bad capture, 3 if the system refuses a
-thread, 101 if output is lost, and 141 if its output's pipe is closed.
+thread, 101 if output or a dropped request's line is lost, and 141 if its output's pipe is closed.
 
 Made-up traffic takes about 4 MB, and 32 bytes more for each connection, active or not. A busy
 gateway's traffic, `--packets 20000000 --connections 200000 --buckets 4096`, takes 11 MB and about
@@ -147,7 +147,8 @@ chooses with them counted in the loads. A requested move is traced and counted l
   includes a bucket that had no packets in it.
 
 Each policy that drops a request says why on standard error when its run ends, and the exit code
-doesn't change. A malformed request, or a bucket or worker that doesn't exist, exits with 2.
+doesn't change. If such a line can't be written, the run finishes as usual, but exits with 101 in place
+of 0. A malformed request, or a bucket or worker that doesn't exist, exits with 2.
 
 ## How a bucket moves
 After each window of packets, the balancer may move a few buckets from the busiest worker to the
@@ -204,7 +205,8 @@ getting their results into the lines that are printed.
   only dropped if the rule for moves refuses it. Which of the other reasons it's given is only tested,
   as is that requests come before the policy's moves, in the order given, and outside `--moves`.
 - Each dropped request is reported on standard error. The proved part is that printing a list of
-  drops makes one message for each. That the list printed is the run's own is only tested.
+  drops makes one write for each, and that the exit code is only 0 if every write worked. That the list
+  printed is the run's own is only tested, and so is what each line says.
 
 **The dispatcher**
 - It sends each packet once, and each bucket's in arrival order, even if they were held.
@@ -249,9 +251,9 @@ getting their results into the lines that are printed.
   is only tested. So are the order of the list, and the counts of packets and connections.
 
 **The command**
-- Unless an option, a capture or a thread is refused or output is lost, it exits with 1 if any
-  policy's audit found a wrong total or a packet out of order, and otherwise with 0. Finding them is
-  only tested.
+- Unless an option, a capture or a thread is refused or standard output is lost, it exits with 1 if
+  any policy's audit found a wrong total or a packet out of order. Finding them is only tested.
+  Otherwise it exits with 101 if a dropped request's line couldn't be written, and else with 0.
 - If a capture is refused, it exits with 2, and no policy runs.
 
 ## What's tested, or checked as it runs
@@ -265,7 +267,7 @@ getting their results into the lines that are printed.
   operation on a simulated disk, and test/changing.py changes real files, also as standard input.
 - Requested moves and dropped requests are compared with a plain version's, on simulated threads, for
   made-up and replayed traffic. test/trace.py checks 1,500 on real threads, and test/limits.sh counts
-  the answers to 30,000.
+  the answers to 30,000. test/lost_drops.py tries a standard error that's full or closed.
 - The simulated runs are made with and without payload work, and every connection's totals and
   checksum have to be the plain version's, across moves. Real threads' checksums aren't compared.
 - A run's count of held packets has to be between the fewest and the most that its moves allow, on

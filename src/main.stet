@@ -111,10 +111,19 @@ fn run(options: Options, scenario: Scenario, capture: Frozen<Capture>?, policy: 
 }
 
 // These wait until the run has ended, so they can't slow it or split a line of its trace.
-fn print_dropped(outcome: Outcome) {
-  claim io.print_error.calls.size == outcome.dropped.size
+// Returns false if any of them couldn't be written.
+fn print_dropped(outcome: Outcome) -> Bool {
+  claim Stderr.write.calls.size == outcome.dropped.size
+  claim result == every Stderr.write(_) returned answer { answer is :done }
 
-  for dropped in outcome.dropped { io.print_error(dropped_line(outcome.policy, dropped)) }
+  var are_written = true
+  for dropped in outcome.dropped {
+    if Stderr.write("{dropped_line(outcome.policy, dropped)}\n") is not :done {
+      are_written = false
+    }
+  }
+
+  are_written
 }
 
 fn print_usage(outcomes: [Outcome]) {
@@ -122,11 +131,12 @@ fn print_usage(outcomes: [Outcome]) {
 }
 
 fn main() -> u8 {
-  // Unless something is refused, it reports, and exits with 1 just if any audit failed.
+  // Unless something is refused, it reports, and exits with 1 just if any audit failed. Otherwise
+  // it exits with 0, or with 101 if a dropped request couldn't be printed.
   claim if read_options never failed _ and load_capture never failed _ and run never failed _ {
     (report called or print_usage called)
-      and (result == 0 or result == 1)
-      and (result == 0) == every run(_, _, _, _) returned outcome {
+      and (result == 1 or result == if print_dropped returned false { 101 } else { 0 })
+      and (result != 1) == every run(_, _, _, _) returned outcome {
         outcome.audit.out_of_order == 0 and outcome.audit.wrong_totals == 0
       }
   }
@@ -149,14 +159,14 @@ fn main() -> u8 {
   options = read_options() catch e { return cli.report(e) }
   capture = load_capture(options) catch e { return io.report(2, "flowmove: {e}") }
   scenario = capture?.scenario(options.scenario) else options.scenario
-  var outcomes = List<Outcome>()
+  var outcomes = List<Outcome>(), are_drops_reported = true
   for policy in Policy.all {
     if not options.policies.is_empty() and not options.policies.has(policy) { continue }
     outcome = run(options, scenario, capture, policy) catch e {
       return io.report(3, "flowmove: the system refused a thread for worker {e.worker}")
     }
 
-    print_dropped(outcome)
+    if not print_dropped(outcome) { are_drops_reported = false }
     outcomes.push(outcome)
   }
 
@@ -166,5 +176,6 @@ fn main() -> u8 {
     Console.print(report(scenario, outcomes, is_replay: capture is not none).trim_end())
   }
 
-  if outcomes.all(outcome => outcome.audit.is_clean()) { 0 } else { 1 }
+  if not outcomes.all(outcome => outcome.audit.is_clean()) { return 1 }
+  if are_drops_reported { 0 } else { 101 }
 }

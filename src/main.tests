@@ -556,6 +556,26 @@ test "made-up traffic's requested moves are traced, reported and charged" with s
   })
 }
 
+test "a move, and two requests that are dropped, in made-up traffic" with scenarios {
+  with_tool(() => {
+    result = run_command(
+      "--usage --policy fixed --traffic hotspot --packets 1000 --connections 10 --window 100 "
+        + "--reassign 1:17:0 --reassign 3:17:1 --reassign 2:0:2"
+    )
+
+    expect result.exit_code == 0
+      and result.stderr.contains("2:0:2")
+      and result.stderr.contains("3:17:1")
+    expect result.stdout == """
+      fixed usage subscriber=100.64.0.0 connections=4 packets=158 bytes=135918
+      fixed usage subscriber=100.64.0.1 connections=4 packets=416 bytes=353960
+      fixed usage subscriber=100.64.0.2 connections=2 packets=426 bytes=350599
+      fixed total packets=1000 bytes=840477 imbalance=1.71 moves=1 workers=157818,204781,477878 audit=ok
+
+      """
+  })
+}
+
 test "a bad request is refused before any capture is read" with scenarios {
   with_tool(() => {
     expect_refused(
