@@ -33,3 +33,16 @@ for options in [
     for core_count in (1, 4):
         seconds = cpu_seconds(options, core_count)
         assert seconds < limit, (options, core_count, seconds, limit)
+
+# The answers are the same as on an idle machine.
+output = subprocess.run(
+    [os.environ["PROGRAM"], *"--usage --policy best-fit --traffic shifting --packets 20000 --connections 10".split(),
+     *"--window 100 --workers 8 --queue 1 --batch 1".split()],
+    env={**os.environ, "STET_CORES": "9"}, check=True, capture_output=True, text=True, timeout=300,
+).stdout
+assert output == """\
+best-fit usage subscriber=100.64.0.0 connections=4 packets=5420 bytes=4730977
+best-fit usage subscriber=100.64.0.1 connections=4 packets=9594 bytes=8510152
+best-fit usage subscriber=100.64.0.2 connections=2 packets=4986 bytes=4299817
+best-fit total packets=20000 bytes=17540946 imbalance=3.05 moves=13 workers=2505357,2406202,3865673,1664429,2582505,733399,2094427,1688954 audit=ok
+""", output
