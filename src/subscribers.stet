@@ -63,6 +63,7 @@ pub fn Blocks.new(given: [Block]) -> Blocks {
   sorted = given.sorted_by(block => block.first)
   var spans = List<Span>()
   for done, block in sorted {
+    // The spans so far are in order and apart, and have the addresses of just the blocks so far.
     invariant are_apart(spans)
     invariant every span in spans {
       every later in sorted[done..] { span.first <= later.first }
