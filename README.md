@@ -240,8 +240,8 @@ getting their results into the lines that are printed.
 **Replays and usage**
 - Both directions give the same connection. Its subscriber end is the one that's found in a block,
   or the lower if both or neither are. Which addresses a block has is only tested.
-- An address is found exactly when one of the given blocks has it, and that takes at most 100 steps,
-  however many there are. test/many_blocks.py times a whole run with 20,000.
+- An address is found exactly when one of the given blocks has it, however they overlap. How long
+  that takes is only tested, by test/many_blocks.py with 20,000.
 - Each packet's line adds one packet to the end of the capture, with that line's size and ends, and
   its slot is its own connection's. Splitting and parsing the lines is only tested.
 - A replay makes the capture's packets in order, each with its own size and slot, and numbers each
