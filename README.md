@@ -55,6 +55,8 @@ gateway's traffic, `--packets 20000000 --connections 200000 --buckets 4096`, tak
 hasn't seen before, to the microsecond. Some settings cost far more:
 - Each worker takes 32 bytes for every bucket, so 255 workers and 65,536 buckets take 555 MB.
 - Each round goes through every bucket, so `--window 10 --buckets 65536` is over 100 times slower.
+- A very long queue holds a slow worker's whole backlog, so with `--policy fixed --queue 1000000`,
+  50 million packets take hundreds of megabytes.
 
 ## Replaying a capture, and usage
 `--replay FILE` takes the packets from a file, or from standard input for `-`. `--usage` prints what
