@@ -62,6 +62,7 @@ test "options that don't go with a replay, or need one, are refused by name" wit
 
     expect_refused("--replay capture.txt --subscribers 10.0.0.1/8", "--subscribers")
     expect_refused("--subscribers 100.64.0.0/10", "--subscribers")
+    expect_refused("--packets 100 --usage --subscribers 100.64.0.0/10", "--subscribers")
   })
 }
 

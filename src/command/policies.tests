@@ -20,6 +20,53 @@ test "--policy picks the policies to run" with scenarios {
   })
 }
 
+// Worker 0 is exactly 5% above the average in the first window, and a byte more in the second.
+test "the patient policy waits until a worker is over 5% above the average" with scenarios {
+  with_tool(() => {
+    capture = """
+      198.18.0.1 443 100.64.0.9 50002 1010
+      198.18.0.1 443 100.64.0.9 50000 40
+      198.18.0.1 443 100.64.0.9 50003 950
+      198.18.0.1 443 100.64.0.9 50002 1011
+      198.18.0.1 443 100.64.0.9 50000 40
+      198.18.0.1 443 100.64.0.9 50003 949
+      198.18.0.1 443 100.64.0.9 50000 500
+
+      """
+
+    arguments = "--replay - --usage --workers 2 --buckets 4 --window 3"
+    expect output_of("{arguments} --policy best-fit --policy patient", capture) == """
+      best-fit usage subscriber=100.64.0.9 connections=3 packets=7 bytes=4500
+      best-fit total packets=7 bytes=4500 imbalance=1.14 moves=1 workers=2061,2439 audit=ok
+      patient usage subscriber=100.64.0.9 connections=3 packets=7 bytes=4500
+      patient total packets=7 bytes=4500 imbalance=1.16 moves=1 workers=2101,2399 audit=ok
+
+      """
+  })
+}
+
+test "no policy can split an elephant, but they move the other buckets away" with scenarios {
+  with_tool(() => {
+    arguments = "--usage --traffic elephant --seed -7 --packets 3000 --connections 8 --buckets 16 "
+      + "--window 250 --cooldown 0 --work 3"
+    expect output_of(arguments) == """
+      fixed usage subscriber=100.64.0.0 connections=4 packets=2385 bytes=2060499
+      fixed usage subscriber=100.64.0.1 connections=4 packets=615 bytes=534063
+      fixed total packets=3000 bytes=2594562 imbalance=2.26 moves=0 workers=243832,1951404,399326 audit=ok
+      heaviest usage subscriber=100.64.0.0 connections=4 packets=2385 bytes=2060499
+      heaviest usage subscriber=100.64.0.1 connections=4 packets=615 bytes=534063
+      heaviest total packets=3000 bytes=2594562 imbalance=1.98 moves=3 workers=1576218,619018,399326 audit=ok
+      best-fit usage subscriber=100.64.0.0 connections=4 packets=2385 bytes=2060499
+      best-fit usage subscriber=100.64.0.1 connections=4 packets=615 bytes=534063
+      best-fit total packets=3000 bytes=2594562 imbalance=1.98 moves=2 workers=479047,1716189,399326 audit=ok
+      patient usage subscriber=100.64.0.0 connections=4 packets=2385 bytes=2060499
+      patient usage subscriber=100.64.0.1 connections=4 packets=615 bytes=534063
+      patient total packets=3000 bytes=2594562 imbalance=1.98 moves=2 workers=479047,1716189,399326 audit=ok
+
+      """
+  })
+}
+
 test "nothing moves if no move could help, or none is allowed" with scenarios {
   with_tool(() => {
     for limit in ["--workers 1", "--buckets 1", "--moves 0"] {

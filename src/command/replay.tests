@@ -79,6 +79,7 @@ test "a bad capture is refused before anything is printed" with scenarios {
     expect_refused("--replay capture.txt --trace", "line 4: the bytes must be 20 to 65535")
     expect_refused("--replay missing.txt --usage", "missing.txt")
     expect_refused("--replay - --trace", "no packets", "# evening\n\n")
+    expect_refused("--replay - --usage", "no packets", "# evening\n\n \t\n")
     expect_refused("--replay - --trace --window 1", "line 100:", one_packet.repeat(99) + "x")
   })
 }

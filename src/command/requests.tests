@@ -108,6 +108,60 @@ test "a request can't make the load worse, or cut a cooling-off period short" wi
   })
 }
 
+test "a requested bucket may move again as soon as it has cooled off" with scenarios {
+  with_tool(() => {
+    capture = """
+      198.18.0.1 443 100.64.0.9 50002 700
+      198.18.0.1 443 100.64.0.9 50000 300
+      198.18.0.1 443 100.64.0.9 50003 200
+      198.18.0.1 443 100.64.0.9 50002 100
+      198.18.0.1 443 100.64.0.9 50000 300
+      198.18.0.1 443 100.64.0.9 50003 900
+      198.18.0.1 443 100.64.0.9 50002 100
+      198.18.0.1 443 100.64.0.9 50000 300
+      198.18.0.1 443 100.64.0.9 50003 900
+      198.18.0.1 443 100.64.0.9 50000 500
+
+      """
+
+    arguments = "--replay - --usage --workers 2 --buckets 4 --window 3 --policy fixed --cooldown 1 "
+      + "--reassign 1:2:1 --reassign 2:2:0 --reassign 3:2:0"
+    result = run_command(arguments, capture)
+    expect result.exit_code == 0 and result.stdout == """
+      fixed usage subscriber=100.64.0.9 connections=3 packets=10 bytes=4300
+      fixed total packets=10 bytes=4300 imbalance=1.81 moves=2 workers=1700,2600 audit=ok
+
+      """
+
+    expect result.stderr
+      == "flowmove: fixed dropped --reassign 2:2:0: the bucket is in its cooling-off period\n"
+  })
+}
+
+test "a request that would only swap the two workers' loads is dropped" with scenarios {
+  with_tool(() => {
+    capture = """
+      198.18.0.1 443 100.64.0.9 50002 700
+      198.18.0.1 443 100.64.0.9 50000 300
+      198.18.0.1 443 100.64.0.9 50003 700
+      198.18.0.1 443 100.64.0.9 50000 500
+
+      """
+
+    arguments = "--replay - --usage --workers 2 --buckets 4 --window 3 --policy heaviest"
+    result = run_command("{arguments} --reassign 1:2:1", capture)
+    expect result.exit_code == 0 and result.stdout == """
+      heaviest usage subscriber=100.64.0.9 connections=3 packets=4 bytes=2200
+      heaviest total packets=4 bytes=2200 imbalance=1.36 moves=0 workers=1500,700 audit=ok
+
+      """
+
+    expect result.stderr
+      == "flowmove: heaviest dropped --reassign 1:2:1: "
+        + "the move wouldn't leave both workers below the busier one's load\n"
+  })
+}
+
 test "a dropped request is reported for just the policies that dropped it" with scenarios {
   with_tool(() => {
     result = replay_three_windows("--policy fixed --policy heaviest --reassign 2:0:1")

@@ -23,10 +23,56 @@ test "made-up traffic has usage too" with scenarios {
   })
 }
 
+test "made-up subscribers are charged for the packets that the trace shows" with scenarios {
+  with_tool(() => {
+    arguments = "--usage --trace --policy fixed --workers 1 --traffic even --seed 5 --packets 8 "
+      + "--connections 6 --buckets 2"
+    expect output_of(arguments) == """
+      fixed leave worker=0 bucket=1 subscriber=100.64.0.0:49153 server=198.19.52.68:443 sequence=0 bytes=68
+      fixed leave worker=0 bucket=1 subscriber=100.64.0.1:49153 server=198.19.145.173:443 sequence=0 bytes=1500
+      fixed leave worker=0 bucket=1 subscriber=100.64.0.0:49154 server=198.19.76.145:443 sequence=0 bytes=84
+      fixed leave worker=0 bucket=1 subscriber=100.64.0.0:49154 server=198.19.76.145:443 sequence=1 bytes=69
+      fixed leave worker=0 bucket=1 subscriber=100.64.0.0:49153 server=198.19.52.68:443 sequence=1 bytes=80
+      fixed leave worker=0 bucket=1 subscriber=100.64.0.0:49155 server=198.19.164.162:443 sequence=0 bytes=70
+      fixed leave worker=0 bucket=1 subscriber=100.64.0.0:49154 server=198.19.76.145:443 sequence=2 bytes=570
+      fixed leave worker=0 bucket=1 subscriber=100.64.0.0:49152 server=198.18.147.170:443 sequence=0 bytes=1500
+      fixed usage subscriber=100.64.0.0 connections=4 packets=7 bytes=2441
+      fixed usage subscriber=100.64.0.1 connections=1 packets=1 bytes=1500
+      fixed total packets=8 bytes=3941 imbalance=1.00 moves=0 workers=3941 audit=ok
+
+      """
+  })
+}
+
 test "a made-up connection that sent nothing isn't counted" with scenarios {
   with_tool(() => {
     output = output_of("--usage --policy fixed --packets 1 --connections 40")
     expect output.lines().size == 2 and output.contains(" connections=1 packets=1 ")
+  })
+}
+
+test "if both ends or neither are in a block, the lower is the subscriber's" with scenarios {
+  with_tool(() => {
+    capture = """
+      100.64.0.9 2 100.64.0.9 1 100
+      100.64.0.9 1 100.64.0.9 2 200
+      100.64.0.9 7 100.64.0.9 7 400
+      2.2.2.2 1 1.1.1.1 2 800
+      1.1.1.1 1 2.2.2.2 2 1600
+
+      """
+
+    expect output_of("--replay - --usage --trace --policy heaviest --workers 1", capture) == """
+      heaviest leave worker=0 bucket=135 subscriber=100.64.0.9:1 server=100.64.0.9:2 sequence=0 bytes=100
+      heaviest leave worker=0 bucket=135 subscriber=100.64.0.9:1 server=100.64.0.9:2 sequence=1 bytes=200
+      heaviest leave worker=0 bucket=84 subscriber=100.64.0.9:7 server=100.64.0.9:7 sequence=0 bytes=400
+      heaviest leave worker=0 bucket=216 subscriber=1.1.1.1:2 server=2.2.2.2:1 sequence=0 bytes=800
+      heaviest leave worker=0 bucket=96 subscriber=1.1.1.1:1 server=2.2.2.2:2 sequence=0 bytes=1600
+      heaviest usage subscriber=100.64.0.9 connections=2 packets=3 bytes=700
+      heaviest usage subscriber=other connections=2 packets=2 bytes=2400
+      heaviest total packets=5 bytes=3100 imbalance=1.00 moves=0 workers=3100 audit=ok
+
+      """
   })
 }
 
