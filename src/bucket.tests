@@ -27,11 +27,12 @@ test "a packet that's swapped, skipped or repeated is noticed" {
   expect usage_after([0, 0, 1]).out_of_order == 1
 }
 
-type Few = Int where 0 <= it < 4
+type EarlySlot = Int where 0 <= it < 4
+type SequenceOffset = Int where 0 <= it < 4
 
 // The sequence numbers and the bytes are near where a state runs out of room, or else near 0.
 test "in any order, it keeps the totals that plain counters do" (
-  packets: List<(Few, PacketSize, Few, Bool)>,
+  packets: List<(EarlySlot, PacketSize, SequenceOffset, Bool)>,
   is_nearly_full: Bool,
 ) {
   bytes = if is_nearly_full { too_large - 1500 } else { 0 }

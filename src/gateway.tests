@@ -10,20 +10,35 @@ import ./scenario { Pattern }
 import ./subscribers { Blocks, default_block }
 import ./traffic { connections_by_bucket }
 
+const small = Scenario {
+  packets: 60,
+  connections: 99,
+  buckets: 12,
+  window: 10,
+  cooldown: 0,
+  work: 0,
+}
+
+// The ranges that generated settings are drawn from.
+type FewWorkers = Int where 1 <= it <= 4
+type FewMoves = Int where 0 <= it <= 3
+type FewPasses = u8 where it <= 2
+type ShortBatch = Int where 1 <= it <= 8
+type ShortCooldown = Int where 0 <= it <= 3
+type ShortQueue = Int where 1 <= it <= 4
+type ShortWindow = Int where 1 <= it <= 75
+type Many = Int where 1 <= it <= 300
+
 // What the outside world sees, in the order that it happens.
-locked port Witness = Sightings { see_move, see_packets, moves, packets }
+locked port Witness = Sightings { see_move, see_packets, so_far }
 
 type Sightings { moved: List<Move> = [], left: List<Packet> = [] }
 
 fn Sightings.see_move(edit self, move: Move) { @moved.push(move) }
 fn Sightings.see_packets(edit self, batch: [Packet]) { @left.extend(batch) }
-fn Sightings.moves(self) -> List<Move> { @moved }
-fn Sightings.packets(self) -> List<Packet> { @left }
+fn Sightings.so_far(self) -> Sightings { self }
 
-// The dispatcher takes in at least this much of a window before it looks for a state.
-const shortest_burst = 64
-
-// A packet may only be held if its bucket moved just before its window. `holdable` counts those.
+// Lets a test check that its run had what it's meant to try.
 data Counts { moves: Int, held: Int, holdable: Int, reasons: Set<Reason> }
 
 fn capture_of(lines: [Line], settings: Scenario) -> Frozen<Capture> {
@@ -44,8 +59,37 @@ fn expect_same_as_plain(
 ) -> Counts {
   capture: Frozen<Capture>? = if lines.is_empty() { none } else { capture_of(lines, settings) }
   scenario = capture?.scenario(settings) else settings
-  (ending, moves, left) = with Witness = Sightings {} {
-    ran = run_threads(
+  arrived = if lines.is_empty() { plain.arrivals(scenario) } else { plain.replayed(lines) }
+  connections = capture?.connections_by_bucket else connections_by_bucket(scenario)
+  (ending, seen) = run_witnessed(scenario, capture, policy, requests, polls, stall)
+  expected = plain.run(arrived, scenario, policy, requests)
+
+  expect_same_order(seen.left, arrived, connections)
+  expect usages(ending.workers, connections) == plain.usages(arrived, scenario.work)
+  expect billing.bill(ending.workers, connections, Blocks.new([default_block]))
+    == plain.bill(arrived)
+
+  outcome = ending.outcome(policy)
+  expect seen.moved == expected.moves
+  expect_same_outcome(outcome, expected)
+  Counts {
+    moves: seen.moved.size,
+    held: outcome.held_count,
+    holdable: expected.holdable,
+    reasons: Set.of(outcome.dropped.map(dropped => dropped.reason)),
+  }
+}
+
+fn run_witnessed(
+  scenario: Scenario,
+  capture: Frozen<Capture>?,
+  policy: Policy,
+  requests: [Request],
+  polls: Size,
+  stall: Duration,
+) -> (Ending, Sightings) {
+  with Witness = Sightings {} {
+    ending = run_threads(
       scenario,
       capture,
       policy,
@@ -58,45 +102,23 @@ fn expect_same_as_plain(
       },
     )
 
-    (ran, Witness.moves(), Witness.packets())
+    (ending, Witness.so_far())
   }
+}
 
-  var model = plain.Balancer.new(scenario, requests), loads = List<Int>()
-  var plain_moves = List<Move>(), worker_bytes = List.filled(scenario.workers, 0)
-  var holdable = 0, surely_held = 0
-  arrived = if lines.is_empty() { plain.arrivals(scenario) } else { plain.replayed(lines) }
-  for window in arrived.chunks(scenario.window) {
-    round = if loads.is_empty() { List<Move>() } else { model.rebalance(policy, loads) }
-    plain_moves.extend(round)
-    loads = List.filled(scenario.buckets, 0)
-    for i, packet in window {
-      bucket = packet.connection.bucket(scenario.buckets)
-      loads[bucket] += packet.size
-      worker_bytes[model.owners[bucket]] += packet.size
-      if round.any(move => move.bucket == bucket) {
-        holdable += 1
-        surely_held += Int(i < shortest_burst)
-      }
-    }
-  }
-
-  connections = capture?.connections_by_bucket else connections_by_bucket(scenario)
+// Each connection's packets left once each, and as they arrived.
+fn expect_same_order(left: [Packet], arrived: [plain.Arrival], connections: [List<Connection>]) {
   departed = left.map(packet => plain.Arrival.of(packet, connections))
   expect departed.group_by(packet => packet.connection)
     == arrived.group_by(packet => packet.connection)
+}
 
-  expect usages(ending.workers, connections) == plain.usages(arrived, scenario.work)
-  expect billing.bill(ending.workers, connections, Blocks.new([default_block]))
-    == plain.bill(arrived)
-
-  outcome = ending.outcome(policy)
-  expect moves == plain_moves and outcome.handover_delays.count() == moves.size
-  expect outcome.worker_bytes == worker_bytes
-  expect outcome.audit == Audit { packets: arrived.size, bytes: worker_bytes.sum() }
-  expect surely_held <= outcome.held_count <= holdable
-  expect outcome.dropped == model.dropped()
-  reasons = Set.of(outcome.dropped.map(dropped => dropped.reason))
-  Counts { moves: moves.size, held: outcome.held_count, holdable, reasons }
+fn expect_same_outcome(outcome: Outcome, expected: plain.Run) {
+  expect outcome.handover_delays.count() == expected.moves.size
+  expect outcome.worker_bytes == expected.worker_bytes
+  expect outcome.audit == Audit { packets: expected.packets, bytes: expected.worker_bytes.sum() }
+  expect expected.surely_held <= outcome.held_count <= expected.holdable
+  expect outcome.dropped == expected.dropped
 }
 
 // What the workers have on record for each connection, other than those that are untouched.
@@ -114,15 +136,6 @@ fn usages(workers: [Worker], connections: [List<Connection>]) -> Map<Connection,
   found
 }
 
-const small = Scenario {
-  packets: 60,
-  connections: 99,
-  buckets: 12,
-  window: 10,
-  cooldown: 0,
-  work: 0,
-}
-
 test "in any order of the threads, even with the smallest queues, a run matches the plain one" {
   scenario = Scenario { ..small, batch: each(1, 4), queue: each(1, 8) }
   polls = each(0, 1)
@@ -130,10 +143,6 @@ test "in any order of the threads, even with the smallest queues, a run matches 
     expect expect_same_as_plain(scenario, :heaviest, polls).moves >= 4
   })
 }
-
-type Few = Int where 1 <= it <= 4
-type Passes = u8 where it <= 2
-type Many = Int where 1 <= it <= 300
 
 test "with any settings, a run matches the plain one" (
   policy: Policy,
@@ -144,10 +153,10 @@ test "with any settings, a run matches the plain one" (
   connections: Many,
   buckets: Many,
   batch: Many,
-  workers: Few,
-  queue_size: Few,
-  rest: Few,
-  work: Passes,
+  workers: FewWorkers,
+  queue_size: ShortQueue,
+  cooldown: ShortCooldown,
+  work: FewPasses,
 ) {
   scenario = Scenario {
     traffic,
@@ -159,7 +168,7 @@ test "with any settings, a run matches the plain one" (
     batch,
     workers,
     queue: queue_size,
-    cooldown: rest - 1,
+    cooldown,
     work,
   }
 
@@ -271,14 +280,12 @@ OneCore is Clock {
   forward now, monotonic_micros
 }
 
-type Batch = Int where 1 <= it <= 8
-
 test "on a shared core, looking at the queues adds little to a run, whatever their size" (
   policy: Policy,
   traffic: Pattern,
-  batch: Batch,
-  workers: Few,
-  queue_size: Few,
+  batch: ShortBatch,
+  workers: FewWorkers,
+  queue_size: ShortQueue,
 ) {
   scenario = Scenario {
     ..small,
@@ -322,7 +329,7 @@ test "with any capture and settings, a replay matches the plain one" (
   window: Many,
   buckets: Many,
   batch: Many,
-  workers: Few,
+  workers: FewWorkers,
 ) {
   settings = Scenario { ..small, window, buckets, batch, workers }
   _ = expect_same_as_plain(settings, policy, lines: plain.random_lines(seed, packets))
@@ -367,21 +374,12 @@ test "with any requests, made-up and replayed traffic match the plain one" (
   seed: Int,
   is_replay: Bool,
   request_count: Many,
-  window: Many,
-  workers: Few,
-  rest: Few,
-  most: Few,
+  window: ShortWindow,
+  workers: FewWorkers,
+  cooldown: ShortCooldown,
+  moves: FewMoves,
 ) {
-  scenario = Scenario {
-    ..small,
-    seed,
-    packets: 200,
-    window: window.ceil_div(4),
-    workers,
-    batch: 4,
-    cooldown: rest - 1,
-    moves: most - 1,
-  }
+  scenario = Scenario { ..small, seed, packets: 200, window, workers, batch: 4, cooldown, moves }
 
   lines = plain.random_lines(seed, if is_replay { scenario.packets } else { 0 })
   requests = plain.random_requests(seed, request_count, scenario)

@@ -162,6 +162,45 @@ fn charge_for(packets: [Arrival]) -> Charge {
   }
 }
 
+// The dispatcher takes in at least this much of a window before it looks for a state.
+const shortest_burst = 64
+
+// What a whole run should come to.
+pub data Run {
+  packets: Int,
+  worker_bytes: List<Int>,
+  moves: List<Move> = [],
+  dropped: List<Dropped> = [],
+
+  // A packet may only be held if its bucket moved just before its window, and it surely is if it
+  // also comes in that window's first burst.
+  holdable: Int = 0,
+  surely_held: Int = 0,
+}
+
+// Gives each packet straight to its bucket's owner, and rebalances between windows.
+pub fn run(arrived: [Arrival], scenario: Scenario, policy: Policy, requests: [Request]) -> Run {
+  var model = Balancer.new(scenario, requests), loads = List<Int>()
+  var found = Run { packets: arrived.size, worker_bytes: List.filled(scenario.workers, 0) }
+  for window in arrived.chunks(scenario.window) {
+    moves = if loads.is_empty() { List<Move>() } else { model.rebalance(policy, loads) }
+    found.moves.extend(moves)
+    loads = List.filled(scenario.buckets, 0)
+    for i, packet in window {
+      bucket = packet.connection.bucket(scenario.buckets)
+      loads[bucket] += packet.size
+      found.worker_bytes[model.owners[bucket]] += packet.size
+      if moves.any(move => move.bucket == bucket) {
+        found.holdable += 1
+        found.surely_held += Int(i < shortest_burst)
+      }
+    }
+  }
+
+  found.dropped = model.dropped()
+  found
+}
+
 pub type Balancer {
   scenario: Scenario,
   requests: List<Request>,
@@ -231,7 +270,7 @@ fn Balancer.make_requested_moves(edit self, loads: [Int]) -> List<Move> {
 }
 
 // The requests that come to nothing if there are no more rounds.
-pub fn Balancer.dropped(self) -> List<Dropped> {
+fn Balancer.dropped(self) -> List<Dropped> {
   late = @requests.filter(request => request.round > @round).sorted_by(request => request.round)
   @refused + late.map(request => Dropped { request, reason: Reason.too_late })
 }
