@@ -266,7 +266,7 @@ getting their results into the lines that are printed.
   and the usage of real threads against the capture, from a file and from a pipe, and the usage of
   ten million lines. test/most_connections.sh tries the limit. Their memory was measured by hand.
 - That a changed capture is refused is only tested. Generated changes are made before each file
-  operation on a simulated disk, and test/changing.py changes real files, also as standard input.
+  operation on a simulated disk, and test/changing_capture.py changes real files, also as standard input.
 - Requested moves and dropped requests are compared with a plain version's, on simulated threads, for
   made-up and replayed traffic. test/trace.py checks 1,500 on real threads, and test/limits.sh counts
   the answers to 30,000. test/lost_drops.py tries a standard error that's full or closed.
@@ -275,7 +275,7 @@ getting their results into the lines that are printed.
 - A run's count of held packets has to be between the fewest and the most that its moves allow, on
   simulated and real threads. The two are the same for windows of up to 64 packets.
 - A whole run's handover delays and duration have to be a model's, on a simulated clock.
-- Speed on shared cores is tested on a simulated clock, and by test/crowded.py on one real core.
+- Speed on shared cores is tested on a simulated clock, and by test/one_core.py on one real core.
   slow/shared_machine.sh times runs beside busy programs, and the gate doesn't run it.
 - A simulated run that's ten times as long has to end with no more memory, give or take a kilobyte.
 - Every run checks each packet's sequence number, and audits each connection's packets and bytes

@@ -4,15 +4,15 @@ import os
 import resource
 import subprocess
 
+import program
+
 TRAFFIC = "--usage --traffic hotspot --packets 1000 --connections 10 --window 100 --reassign 1:17:0"
 
 
 def run(options, errors=subprocess.DEVNULL, prepare=None):
-    result = subprocess.run(
-        [os.environ["PROGRAM"], *TRAFFIC.split(), *options.split()],
-        stdout=subprocess.PIPE, stderr=errors, preexec_fn=prepare, timeout=300,
-    )
-    return result.returncode, result.stdout
+    process = program.start(f"{TRAFFIC} {options}", stdout=subprocess.PIPE, stderr=errors, preexec_fn=prepare)
+    code, output, _ = program.finish(process)
+    return code, output
 
 
 def closed_pipe():

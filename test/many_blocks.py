@@ -6,7 +6,8 @@ It goes by CPU time, and makes both runs at once on one core, so whatever else i
 import os
 import random
 import resource
-import subprocess
+
+import program
 
 os.sched_setaffinity(0, [min(os.sched_getaffinity(0))])
 
@@ -19,20 +20,14 @@ with open("capture.txt", "w") as capture:
 
 def start(blocks, output):
     with open(output, "w") as file:
-        return subprocess.Popen(
-            [os.environ["PROGRAM"], "--replay", "capture.txt", "--usage", *(f"--subscribers={block}" for block in blocks)],
+        return program.start(
+            "--replay capture.txt --usage", *(f"--subscribers={block}" for block in blocks),
             stdout=file, preexec_fn=lambda: resource.setrlimit(resource.RLIMIT_CPU, (60, 60)),
         )
 
 
-def cpu_seconds(process):
-    _, status, usage = os.wait4(process.pid, 0)
-    assert status == 0, f"it failed after {usage.ru_utime:.0f} s"
-    return usage.ru_utime + usage.ru_stime
-
-
 runs = [start(["10.0.0.0/8"], "one"), start([f"{address}/32" for address in addresses], "many")]
-with_one, with_many = map(cpu_seconds, runs)
+with_one, with_many = map(program.cpu_seconds, runs)
 output = open("many").read()
 assert output == open("one").read() and output.count(" connections=200 packets=200 bytes=20000\n") == 80_000
 assert with_many < 2 * with_one, (with_many, with_one)

@@ -1,20 +1,17 @@
 #!/usr/bin/env python3
 """Replays captures on real threads, and checks the output against the capture alone."""
-import os
 import random
-import subprocess
 from collections import defaultdict
 from ipaddress import ip_address, ip_network
+
+import program
 
 POLICIES = ["fixed", "heaviest", "best-fit", "patient"]
 
 
-def run(arguments, capture):
+def run(options, capture):
     """Pipes the capture in, and returns the fields of each line, by its policy and kind."""
-    output = subprocess.run(
-        [os.environ["PROGRAM"], "--usage", *arguments],
-        input=capture, check=True, capture_output=True, timeout=300,
-    ).stdout.decode()
+    output, _ = program.run(f"--usage {options}", input=capture)
     lines = defaultdict(list)
     for line in output.splitlines():
         policy, kind, *pairs = line.split()
@@ -43,8 +40,8 @@ def check(file, blocks, options):
     for ((address, _), _), own in sizes.items():
         accounts[address if address in inside else "other"].append(own)
 
-    subscribers = [f"--subscribers={block}" for block in blocks]
-    lines = run(["--replay", file, "--trace", *subscribers, *options.split()], capture)
+    subscribers = " ".join(f"--subscribers={block}" for block in blocks)
+    lines = run(f"--replay {file} --trace {subscribers} {options}", capture)
     for policy in POLICIES:
         left, forwarded = defaultdict(list), [0, 0, 0]
         for packet in lines[policy, "leave"]:
@@ -65,7 +62,7 @@ def check(file, blocks, options):
 def check_ten_million_lines():
     addresses = [ip_address("100.64.0.0") + i for i in range(200_000)]
     both_ways = "".join(f"{a} 50000 9.9.9.9 443 40\n9.9.9.9 443 {a} 50000 1500\n" for a in addresses)
-    lines = run(["--replay", "-"], both_ways.encode() * 25)
+    lines = run("--replay -", both_ways.encode() * 25)
     expected = [usage(address, 1, 50, 25 * 1540) for address in addresses]
     assert all(lines[policy, "usage"] == expected for policy in POLICIES)
 

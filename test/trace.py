@@ -1,10 +1,10 @@
 #!/usr/bin/env python3
 """Checks the rules on real threads, from nothing but what the built program prints."""
-import os
 import random
 import re
-import subprocess
 from collections import Counter, defaultdict
+
+import program
 
 PACKETS = 30_000
 
@@ -13,13 +13,10 @@ def run(options, requests=()):
     """Returns each policy's moves, departures and dropped requests, in the order printed, and the report."""
     arguments = [f"--{name}={value}" for name, value in options.items()]
     arguments += ["--reassign=%d:%d:%d" % request for request in requests]
-    result = subprocess.run(
-        [os.environ["PROGRAM"], "--trace", f"--packets={PACKETS}", *arguments],
-        check=True, capture_output=True, encoding="utf-8", timeout=300,
-    )
+    output, errors = program.run(f"--trace --packets={PACKETS}", *arguments)
     events = {"move": defaultdict(list), "leave": defaultdict(list)}
     report = []
-    for line in result.stdout.splitlines():
+    for line in output.splitlines():
         if "=" in line:
             policy, kind, *pairs = line.split()
             fields = (pair.split("=") for pair in pairs)
@@ -27,7 +24,7 @@ def run(options, requests=()):
         else:
             report.append(line)
     dropped = defaultdict(list)
-    for line in result.stderr.splitlines():
+    for line in errors.splitlines():
         policy, *numbers = re.fullmatch(r"flowmove: (\S+) dropped --reassign (\d+):(\d+):(\d+): .+", line).groups()
         dropped[policy].append(tuple(map(int, numbers)))
     return events["move"], events["leave"], dropped, "\n".join(report)

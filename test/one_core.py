@@ -6,22 +6,17 @@ It goes by CPU time, so the scripts that run beside it don't matter.
 import os
 import subprocess
 
+import program
+
 os.sched_setaffinity(0, [max(os.sched_getaffinity(0))])
 
 
-def cpu_seconds(options, core_count):
-    """The program believes that it has `core_count` cores. It exits with 0 only if its audits pass."""
-    process = subprocess.Popen(
-        [os.environ["PROGRAM"], *options.split()],
-        env={**os.environ, "STET_CORES": str(core_count)}, stdout=subprocess.DEVNULL,
-    )
-    _, status, usage = os.wait4(process.pid, 0)
-    assert status == 0, options
-    return usage.ru_utime + usage.ru_stime
+def cpu_seconds(options, cores):
+    return program.cpu_seconds(program.start(options, cores=cores, stdout=subprocess.DEVNULL))
 
 
 # Each of the short runs takes about a quarter of this.
-limit = cpu_seconds("--packets 3000000 --queue 64", 1)
+limit = cpu_seconds("--packets 3000000 --queue 64", cores=1)
 
 for options in [
     "--queue 2 --batch 32 --packets 200000",
@@ -30,16 +25,16 @@ for options in [
     "--queue 1 --batch 8 --packets 80000 --workers 1",
     "--window 10 --cooldown 0 --packets 30000",
 ]:
-    for core_count in (1, 4):
-        seconds = cpu_seconds(options, core_count)
-        assert seconds < limit, (options, core_count, seconds, limit)
+    for cores in (1, 4):
+        seconds = cpu_seconds(options, cores)
+        assert seconds < limit, (options, cores, seconds, limit)
 
 # The answers are the same as on an idle machine.
-output = subprocess.run(
-    [os.environ["PROGRAM"], *"--usage --policy best-fit --traffic shifting --packets 20000 --connections 10".split(),
-     *"--window 100 --workers 8 --queue 1 --batch 1".split()],
-    env={**os.environ, "STET_CORES": "9"}, check=True, capture_output=True, text=True, timeout=300,
-).stdout
+output, _ = program.run(
+    "--usage --policy best-fit --traffic shifting --packets 20000 --connections 10 "
+    "--window 100 --workers 8 --queue 1 --batch 1",
+    cores=9,
+)
 assert output == """\
 best-fit usage subscriber=100.64.0.0 connections=4 packets=5420 bytes=4730977
 best-fit usage subscriber=100.64.0.1 connections=4 packets=9594 bytes=8510152

@@ -4,7 +4,10 @@ import os
 import signal
 import subprocess
 import sys
+import threading
 import time
+
+import program
 
 LINES = 500_000
 HEADER = b"# evening\n"
@@ -39,8 +42,8 @@ def replay(argument, mode, offset, change):
         os.utime("capture.txt", (1e9, 1e9))
         with open("capture.txt", mode, buffering=0) as file:
             file.seek(offset)
-            process = subprocess.Popen(
-                [os.environ["PROGRAM"], "--replay", argument, "--usage", "--policy", "fixed", "--work", "0"],
+            process = program.start(
+                f"--replay {argument} --usage --policy fixed --work 0",
                 stdin=file, stdout=subprocess.PIPE, stderr=subprocess.PIPE,
             )
         try:
@@ -48,9 +51,9 @@ def replay(argument, mode, offset, change):
             change()
         finally:
             os.kill(process.pid, signal.SIGCONT)
-        output, errors = process.communicate(timeout=300)
+        code, output, errors = program.finish(process)
         if is_in_time:
-            return process.returncode, output, errors.decode()
+            return code, output, errors.decode()
     sys.exit(f"it never stopped partway: {errors}")
 
 
@@ -92,7 +95,14 @@ for name, *source in [
 
 # A named pipe's modification time moves with each write, but that's no change to what was read.
 os.mkfifo("pipe")
-for command in ['"$PROGRAM" --usage --replay pipe', '"$PROGRAM" --usage --replay - < pipe']:
-    process = subprocess.Popen(command, shell=True, stdout=subprocess.PIPE)
-    write("pipe", "wb", OURS)
-    assert process.communicate(timeout=300)[0].startswith(USAGE) and process.returncode == 0
+for is_redirected in (False, True):
+    writer = threading.Thread(target=write, args=("pipe", "wb", OURS), daemon=True)
+    writer.start()
+    if is_redirected:
+        with open("pipe", "rb") as pipe:
+            process = program.start("--usage --replay -", stdin=pipe, stdout=subprocess.PIPE)
+    else:
+        process = program.start("--usage --replay pipe", stdout=subprocess.PIPE)
+    code, output, _ = program.finish(process)
+    assert code == 0 and output.startswith(USAGE)
+    writer.join()
