@@ -91,11 +91,8 @@ fn charge_bucket(
 
 // If either end is in a block, the subscriber's end is, so the server's needn't be looked at.
 fn account_of(connection: Connection, blocks: Blocks) -> Account {
-  if is_subscriber(connection.subscriber, blocks) {
-    :subscriber(connection.subscriber)
-  } else {
-    :other
-  }
+  address = connection.subscriber().address
+  if is_subscriber(address, blocks) { :subscriber(address) } else { :other }
 }
 
 fn Account.rank(self) -> Int {

@@ -22,12 +22,10 @@ test "both directions are one connection, in the bucket of its subscriber's and 
   ]
 
   expect capture.connections_by_bucket[195] == [
-    Connection {
-      subscriber: 0x6440_0009,
-      subscriber_port: 0,
-      server: 0x0909_0909,
-      server_port: 53,
-    },
+    Connection.new(
+      Endpoint { address: 0x6440_0009, port: 0 },
+      Endpoint { address: 0x0909_0909, port: 53 },
+    ),
   ]
 }
 

@@ -1,4 +1,5 @@
 // Packets, and the hash that sorts their connections into buckets.
+import ./address { Endpoint }
 
 pub type WorkerCount = Int where 1 <= it <= 255  // The runtime can't start more threads.
 pub type WorkerId = Int where 0 <= it < 255
@@ -10,13 +11,38 @@ pub const max_packet_size = 65_535
 
 pub type PacketSize = u16 where min_packet_size <= it <= max_packet_size
 
-// The IPv4 addresses and the ports of a connection's two ends.
-pub data Connection { subscriber: u32, server: u32, subscriber_port: u16, server_port: u16 }
+// A connection's two ends. There can be millions, so it's kept to 12 bytes, where two Endpoints
+// would be padded to 16.
+pub type Connection {
+  subscriber_address: u32,
+  server_address: u32,
+  subscriber_port: u16,
+  server_port: u16,
+}
+
+pub fn Connection.new(subscriber: Endpoint, server: Endpoint) -> Connection {
+  claim result.subscriber() == subscriber and result.server() == server
+
+  Connection {
+    subscriber_address: subscriber.address,
+    server_address: server.address,
+    subscriber_port: subscriber.port,
+    server_port: server.port,
+  }
+}
+
+pub fn Connection.subscriber(self) -> Endpoint {
+  Endpoint { address: @subscriber_address, port: @subscriber_port }
+}
+
+pub fn Connection.server(self) -> Endpoint {
+  Endpoint { address: @server_address, port: @server_port }
+}
 
 // A connection's position among those in its bucket.
 pub type Slot = Int where 0 <= it < 1 << 24
 
-// Says where a connection's state is. A connection is hashed once, as it's made up, and its packets
+// Says where a connection's state is. A connection is hashed once, before the run, and its packets
 // carry this in place of their addresses, like the mark from a network card's flow table.
 pub type Flow = u64 where it < 1 << flow_bits
 
@@ -55,7 +81,7 @@ pub fn Connection.bucket(self, bucket_count: BucketCount) -> BucketId {
 
 // Connections often differ in only a few bits, so this multiplies twice to spread those around.
 pub fn Connection.hash(self) -> u32 {
-  addresses = (u64(@subscriber) << 32) | u64(@server)
+  addresses = (u64(@subscriber_address) << 32) | u64(@server_address)
   ports = (u64(@subscriber_port) << 16) | u64(@server_port)
   mixed = (addresses *% 0x9e37_79b9_7f4a_7c15).rotate_left(32) ^ ports
   u32((mixed *% 0xbf58_476d_1ce4_e5b9) >> 32)

@@ -6,9 +6,9 @@ fn expect_even_spread(connection: fn(Int) -> Connection) {
 }
 
 test "connections that differ in just one field spread over the buckets" {
-  base = Connection { subscriber: 1, server: 2, subscriber_port: 3, server_port: 4 }
-  expect_even_spread(i => Connection { ..base, subscriber: u32(i) })
-  expect_even_spread(i => Connection { ..base, server: u32(i) })
+  base = Connection.new(Endpoint { address: 1, port: 3 }, Endpoint { address: 2, port: 4 })
+  expect_even_spread(i => Connection { ..base, subscriber_address: u32(i) })
+  expect_even_spread(i => Connection { ..base, server_address: u32(i) })
   expect_even_spread(i => Connection { ..base, subscriber_port: u16(i) })
   expect_even_spread(i => Connection { ..base, server_port: u16(i) })
 }

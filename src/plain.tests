@@ -1,5 +1,5 @@
 // The plain versions that the fast code is compared with. They share no code with it, apart from
-// the hash, so keep them slow and obvious.
+// building and hashing a Connection, so keep them slow and obvious.
 import random
 import ./address { Endpoint }
 import ./agenda { Dropped, Reason }
@@ -22,12 +22,13 @@ pub fn Arrival.of(packet: Packet, connections_by_bucket: [List<Connection>]) -> 
 // Returns all of the scenario's packets, in the order that they arrive.
 pub fn arrivals(scenario: Scenario) -> List<Arrival> {
   var rng = random.new(scenario.seed)
-  connections = List.filled_by(scenario.connections, i => Connection {
-    subscriber: u32(0x6440_0000 + i / 4),
-    subscriber_port: u16(49_152 + i % 4),
-    server: u32(0xc612_0000 + rng.below(1 << 17)),
-    server_port: 443,
-  })
+  connections = List.filled_by(
+    scenario.connections,
+    i => Connection.new(
+      Endpoint { address: u32(0x6440_0000 + i / 4), port: u16(49_152 + i % 4) },
+      Endpoint { address: u32(0xc612_0000 + rng.below(1 << 17)), port: 443 },
+    ),
+  )
 
   var arrived = List<Arrival>(), busy = List<Connection>(), sent = Map<Connection, Int>()
   for i in 0..scenario.packets {
@@ -98,13 +99,7 @@ pub fn replayed(lines: [Line]) -> List<Arrival> {
       end => (not is_in_default_block(end.address), end.address, end.port)
     )
 
-    connection = Connection {
-      subscriber: ends[0].address,
-      subscriber_port: ends[0].port,
-      server: ends[1].address,
-      server_port: ends[1].port,
-    }
-
+    connection = Connection.new(ends[0], ends[1])
     sent.increment(connection)
     Arrival { connection, size: line.size, sequence: sent[connection] - 1 }
   })
@@ -140,15 +135,16 @@ pub fn usages(arrived: [Arrival], passes: Int) -> Map<Connection, Usage> {
 // What each subscriber of the default block should be charged for these packets.
 pub fn bill(arrived: [Arrival]) -> Bill {
   var lines: Bill = []
-  for address in Set.of(arrived.map(packet => packet.connection.subscriber)).keys().sorted() {
+  addresses = Set.of(arrived.map(packet => packet.connection.subscriber().address))
+  for address in addresses.keys().sorted() {
     if not is_in_default_block(address) { continue }
-    own = arrived.filter(packet => packet.connection.subscriber == address)
+    own = arrived.filter(packet => packet.connection.subscriber().address == address)
     lines.push((Account.subscriber(address), charge_for(own)))
   }
 
   others = arrived.filter(
-    packet => not is_in_default_block(packet.connection.subscriber)
-      and not is_in_default_block(packet.connection.server)
+    packet => not is_in_default_block(packet.connection.subscriber().address)
+      and not is_in_default_block(packet.connection.server().address)
   )
   if not others.is_empty() { lines.push((Account.other, charge_for(others))) }
   lines

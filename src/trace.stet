@@ -1,5 +1,4 @@
 // Prints each move and each packet that leaves, so that a run can be checked from outside.
-import ./address { dotted }
 import ./balancer { Policy }
 import ./packet { Connection, Packet, WorkerId }
 import ./placement { Move }
@@ -29,16 +28,9 @@ pub fn leave_lines(
   for packet in batch {
     connection = connections_by_bucket[packet.bucket()][packet.slot()]
     lines.add("{policy.title} leave worker={worker} bucket={packet.bucket()} ")
-    lines.add("subscriber={endpoint(connection.subscriber, connection.subscriber_port)} ")
-    lines.add("server={endpoint(connection.server, connection.server_port)} ")
+    lines.add("subscriber={connection.subscriber()} server={connection.server()} ")
     lines.add("sequence={packet.sequence} bytes={packet.size()}\n")
   }
 
   lines
-}
-
-fn endpoint(address: u32, port: u16) -> Text { "{dotted(address)}:{port}" }
-
-test endpoint {
-  0x6440_01ff, 49_152 => "100.64.1.255:49152"
 }

@@ -1,5 +1,6 @@
 // Makes up subscriber traffic, and keeps its own record of what each connection has sent.
 import random
+import ./address { Endpoint }
 import ./draws { Draw, Odds, block_size, busy_slot_of, busy_slots, sender_of, size_of }
 import ./packet { Connection, Flow, Packet, WorkerId }
 import ./packet { bucket_of, first_owner, flow_bits, flow_of, min_packet_size, slot_of }
@@ -95,12 +96,13 @@ pub fn connections_by_bucket(scenario: Scenario) -> List<List<Connection>> {
 }
 
 fn make_up_connection(number: Int, edit rng: random.Rng) -> Connection {
-  Connection {
-    subscriber: first_subscriber + u32(number / connections_per_subscriber),
-    subscriber_port: u16(first_subscriber_port + number % connections_per_subscriber),
-    server: first_server + u32(rng.below(server_count)),
-    server_port: 443,
+  subscriber = Endpoint {
+    address: first_subscriber + u32(number / connections_per_subscriber),
+    port: u16(first_subscriber_port + number % connections_per_subscriber),
   }
+
+  server = Endpoint { address: first_server + u32(rng.below(server_count)), port: 443 }
+  Connection.new(subscriber, server)
 }
 
 // Visits the record of every connection, even one that has sent nothing.
