@@ -1,7 +1,7 @@
 // Compares what the workers counted with the traffic's own record of what was sent.
 import ./bucket { Usage }
 import ./packet { WorkerId, bucket_of, slot_of }
-import ./traffic { Sent }
+import ./sending { Sent }
 import ./worker { Worker }
 
 // `packets` and `bytes` are the workers' totals.

@@ -6,8 +6,8 @@ import ./address { Endpoint, lower_first }
 import ./capture_line { Line, Mistake, parse_line }
 import ./packet { BucketCount, Connection, PacketSize, bucket_of, flow_of, slot_of }
 import ./scenario { ConnectionCount, Scenario, max_connections }
+import ./sending { Sent }
 import ./subscribers { Blocks, connection_between }
-import ./traffic { Sent }
 
 // There's one for every packet, so it's kept to 8 bytes. `sender` is a position in the records.
 pub data Arrival { sender: u32, size: PacketSize }

@@ -1,27 +1,26 @@
 // Sends a capture's packets in order, and numbers each connection's. Each policy has a replay of
 // its own, and they share the capture.
 import ./capture { Arrival, Capture }
-import ./packet { Flow, Packet, min_packet_size }
+import ./packet { Flow, Packet }
+import ./sending { chunk_size, new_chunk, prefetch_distance }
 
-const chunk_size = 256
-const prefetch_distance = 32
-
-type Sender { flow: Flow, packets: Int = 0 }
+// A replay counts no bytes, since the capture's records already have them.
+type Numbering { flow: Flow, next_sequence: Int = 0 }
 
 pub type Replay {
   pub readonly capture: Frozen<Capture>,
 
   // There's one for each of the capture's records.
-  senders: List<Sender>,
+  numberings: List<Numbering>,
 
   // How many of the capture's packets have been sent.
   sent: Size = 0,
-  packets: List<Packet> = List.filled(chunk_size, Packet.new(0, min_packet_size, 0)),
+  packets: List<Packet> = new_chunk(),
 }
-  claim @sent <= @capture.arrivals.size and @senders.size == @capture.records.size
-  claim every number, sender in @senders {
-    sender.flow == @capture.records.value_at(number).flow
-      and sender.packets == count_from(number, @capture.arrivals[..@sent])
+  claim @sent <= @capture.arrivals.size and @numberings.size == @capture.records.size
+  claim every sender, numbering in @numberings {
+    numbering.flow == @capture.records.value_at(sender).flow
+      and numbering.next_sequence == count_from(sender, @capture.arrivals[..@sent])
   }
 
 spec fn count_from(sender: Int, arrivals: [Arrival]) -> Int {
@@ -39,10 +38,10 @@ spec fn is_replay_of(packet: Packet, capture: Capture, position: Int) -> Bool {
 }
 
 pub fn Replay.new(capture: Frozen<Capture>) -> Replay {
-  Replay { capture, senders: capture.records.map((_, sent) => Sender { flow: sent.flow }) }
+  Replay { capture, numberings: capture.records.map((_, sent) => Numbering { flow: sent.flow }) }
 }
 
-// Passes on the next `count` packets, in chunks that fit in the fastest cache.
+// Passes on the next `count` packets, in chunks.
 pub fn Replay.send(edit self, count: Size, accept: fn([Packet])) {
   var left = count
   while left > 0 {
@@ -59,13 +58,12 @@ fn Replay.make_packets(edit self, count: Size) {
 
   arrivals = @capture.arrivals
   for i in 0..count {
-    // With many connections, few but the busy ones are in the cache.
-    if arrivals.get(@sent + prefetch_distance) is some(later) { @senders.prefetch(later.sender) }
+    if arrivals.get(@sent + prefetch_distance) is some(later) { @numberings.prefetch(later.sender) }
 
     arrival = arrivals[@sent]
-    edit sender = @senders[arrival.sender]
-    @packets[i] = Packet.new(sender.flow, arrival.size, sender.packets)
-    sender.packets += 1
+    edit numbering = @numberings[arrival.sender]
+    @packets[i] = Packet.new(numbering.flow, arrival.size, numbering.next_sequence)
+    numbering.next_sequence += 1
     @sent += 1
   }
 }

@@ -3,7 +3,8 @@ import ./capture { Capture }
 import ./packet { Packet }
 import ./replay { Replay }
 import ./scenario { Scenario }
-import ./traffic { Sent, Traffic }
+import ./sending { Sent }
+import ./traffic { Traffic }
 
 pub type Source = made_up(Traffic) | replayed(Replay)
 

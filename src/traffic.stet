@@ -3,8 +3,9 @@ import random
 import ./address { Endpoint }
 import ./draws { Draw, Odds, block_size, busy_slot_of, busy_slots, sender_of, size_of }
 import ./packet { Connection, Flow, Packet, WorkerId }
-import ./packet { bucket_of, first_owner, flow_bits, flow_of, min_packet_size, slot_of }
+import ./packet { bucket_of, first_owner, flow_bits, flow_of, slot_of }
 import ./scenario { Scenario }
+import ./sending { Sent, chunk_size, new_chunk, prefetch_distance }
 
 const first_subscriber: u32 = 0x6440_0000  // 100.64.0.0, the block that's kept for providers
 const first_server: u32 = 0xc612_0000      // 198.18.0.0/15, the block that's kept for benchmarks
@@ -12,14 +13,8 @@ const server_count = 1 << 17
 const first_subscriber_port = 49_152
 const connections_per_subscriber = 4
 
-const chunk_size = 256
-const prefetch_distance = 32
-
-// What one connection has sent.
-pub data Sent { flow: Flow, packets: Int, bytes: Int }
-
-// Senders are read at random, so they're kept to 16 bytes. `word` has the flow, and above that the
-// bytes that haven't been carried yet.
+// Counts the packets and bytes that a connection has sent. Senders are read at random, so they're
+// kept to 16 bytes. `word` has the flow, and above that the bytes that haven't been carried yet.
 type Sender { word: u64, packets: Int = 0 }
 
 // Bytes are carried once they reach the top bit, which leaves room for many chunks.
@@ -51,7 +46,7 @@ pub type Traffic {
   draws: List<Draw> = List.filled(block_size + prefetch_distance, 0),
   next_draw: Size = 0,
   draw_count: Size = 0,
-  packets: List<Packet> = List.filled(chunk_size, Packet.new(0, min_packet_size, 0)),
+  packets: List<Packet> = new_chunk(),
 }
 
 pub fn Traffic.new(scenario: Scenario) -> Traffic {
@@ -113,7 +108,7 @@ pub fn Traffic.each_record(self, visit: fn(Sent)) {
   }
 }
 
-// Makes up the next `count` packets, and passes them on in chunks that fit in the fastest cache.
+// Makes up the next `count` packets, and passes them on in chunks.
 pub fn Traffic.send(edit self, count: Int, accept: fn([Packet])) {
   var left = count
   while left > 0 {
@@ -146,7 +141,6 @@ simd fn make_packets(
 
   var all_words: u64 = 0
   for i, edit packet in packets {
-    // With many connections, few but the busy ones are in the cache.
     senders.prefetch(sender_of(draws[i + prefetch_distance]))
 
     edit sender = senders[position_of(draws[i], busy)]
