@@ -2,7 +2,7 @@
 import random
 import ./address { Endpoint }
 import ./draws { Draw, Odds, block_size, busy_slot_of, busy_slots, sender_of, size_of }
-import ./packet { Connection, Flow, Packet, WorkerId }
+import ./packet { BucketId, Connection, Flow, Packet, WorkerId }
 import ./packet { bucket_of, first_owner, flow_bits, flow_of, slot_of }
 import ./scenario { Scenario }
 import ./sending { Sent, chunk_size, new_chunk, prefetch_distance }
@@ -56,20 +56,18 @@ pub fn Traffic.new(scenario: Scenario) -> Traffic {
     every i in 0..j { result.senders[i].flow() != later.flow() }
   }
 
-  var rng = random.new(scenario.seed), bucket_sizes = List<Size>.filled(scenario.buckets, 0)
-  var senders = List<Sender>()
+  var senders = List<Sender>(), bucket_sizes = List<Size>.filled(scenario.buckets, 0)
   senders.reserve(scenario.connections)
-  for i in 0..scenario.connections {
+  rng = make_up_connections(scenario, (bucket, _) => {
     invariant every sender in senders {
       bucket_of(sender.flow()) < bucket_sizes.size
         and slot_of(sender.flow()) < bucket_sizes[bucket_of(sender.flow())]
     }
 
-    bucket = make_up_connection(i, edit rng).bucket(scenario.buckets)
     slot = bucket_sizes[bucket]
     bucket_sizes[bucket] += 1
     senders.push(Sender { word: flow_of(bucket, slot) })
-  }
+  })
 
   odds = Odds {
     busy_below: u16(scenario.traffic.busy_percent * 0x4000 / 100),
@@ -79,15 +77,27 @@ pub fn Traffic.new(scenario: Scenario) -> Traffic {
   Traffic { scenario, rng, senders, bucket_sizes, odds }
 }
 
-// Lists the connection in each slot of each bucket. Only a trace needs their addresses.
+// Lists the connection in each slot of each bucket. Only a trace and usage need their addresses, so
+// Traffic doesn't keep them.
 pub fn connections_by_bucket(scenario: Scenario) -> List<List<Connection>> {
-  var rng = random.new(scenario.seed), buckets = List.filled(scenario.buckets, List<Connection>())
-  for i in 0..scenario.connections {
-    connection = make_up_connection(i, edit rng)
-    buckets[connection.bucket(scenario.buckets)].push(connection)
+  var buckets = List.filled(scenario.buckets, List<Connection>())
+  _ = make_up_connections(scenario, (bucket, connection) => buckets[bucket].push(connection))
+  buckets
+}
+
+// Visits each connection with its bucket, and returns the generator to draw the packets from.
+//
+// A connection's slot is its place among its bucket's visits. So `Traffic.new` and
+// `connections_by_bucket` both have to go by this, or subscribers would pay for each other's bytes,
+// and the audit wouldn't notice.
+fn make_up_connections(scenario: Scenario, visit: fn(BucketId, Connection)) -> random.Rng {
+  var rng = random.new(scenario.seed)
+  for number in 0..scenario.connections {
+    connection = make_up_connection(number, edit rng)
+    visit(connection.bucket(scenario.buckets), connection)
   }
 
-  buckets
+  rng
 }
 
 fn make_up_connection(number: Int, edit rng: random.Rng) -> Connection {
