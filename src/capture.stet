@@ -5,7 +5,7 @@ import system
 import ./address { Endpoint, lower_first }
 import ./capture_line { Line, Mistake, parse_line }
 import ./packet { BucketCount, Connection, PacketSize, bucket_of, flow_of, slot_of }
-import ./scenario { ConnectionCount, Scenario, max_connections }
+import ./scenario { ConnectionCount, max_connections }
 import ./sending { Sent }
 import ./subscribers { Blocks, connection_between }
 
@@ -13,7 +13,7 @@ import ./subscribers { Blocks, connection_between }
 pub data Arrival { sender: u32, size: PacketSize }
 
 pub type Capture {
-  blocks: Blocks,
+  pub readonly blocks: Blocks,
   pub readonly arrivals: List<Arrival> = [],
 
   // What each connection sends, by its ends, the lower first. It's added up as the lines are read,
@@ -77,16 +77,6 @@ pub fn Capture.add(edit self, line: Line, limit: ConnectionCount = max_connectio
   sent.packets += 1
   sent.bytes += line.size
   @arrivals.push(Arrival { sender: u32(sender), size: line.size })
-}
-
-// Returns these settings with the counts that the capture decides.
-pub fn Capture.scenario(self, settings: Scenario) -> Scenario {
-  Scenario {
-    ..settings,
-    packets: @arrivals.size,
-    connections: @records.size,
-    buckets: @connections_by_bucket.size,
-  }
 }
 
 pub fn read_capture(take input: io.Reader, bucket_count: BucketCount, blocks: Blocks) -> Capture {

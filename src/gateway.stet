@@ -9,7 +9,6 @@ import ./agenda { Agenda, Dropped, answers_to }
 import ./audit { Audit, audit }
 import ./balancer { Policy, rebalance }
 import ./billing { Bill }
-import ./capture { Capture }
 import ./delays { Delays }
 import ./dispatcher { Delivery, Dispatcher }
 import ./history { are_loads_of, messages_for }
@@ -20,8 +19,8 @@ import ./placement { Move, Placement, changes_in }
 import ./poller { Poller }
 import ./request { Request }
 import ./scenario { Positive, Scenario }
-import ./source { Source }
 import ./worker { Handover, Message, Worker }
+import ./workload { Source, Workload }
 
 // How many packets the dispatcher takes in before it looks at the queues again. It's half of what a
 // queue holds, so that short queues still give quick handovers.
@@ -56,12 +55,11 @@ pub data Outcome {
 
 pub data ThreadRefused { worker: WorkerId }
 
-// Replays the capture, or makes up traffic if there's none. Calls `on_move` as each move begins,
-// and `on_leave` on a worker's thread as each batch leaves. `bill` is given the workers once
-// they've all finished.
+// Calls `on_move` as each move begins, and `on_leave` on a worker's thread as each batch leaves.
+// `bill` is given the workers once they've all finished.
 pub fn run(
+  workload: Workload,
   scenario: Scenario,
-  capture: Frozen<Capture>?,
   policy: Policy,
   requests: [Request],
   polls: Size,
@@ -69,7 +67,7 @@ pub fn run(
   on_leave: concurrent fn(WorkerId, [Packet]),
   bill: fn([Worker]) -> Bill,
 ) -> Outcome {
-  ending = run_threads(scenario, capture, policy, requests, polls, on_move, on_leave)
+  ending = run_threads(workload, scenario, policy, requests, polls, on_move, on_leave)
   Outcome { ..ending.outcome(policy), bill: bill(ending.workers) }
 }
 
@@ -77,8 +75,8 @@ pub fn run(
 type Ending { front: Box<Front>, workers: List<Worker>, elapsed: Duration }
 
 fn run_threads(
+  workload: Workload,
   scenario: Scenario,
-  capture: Frozen<Capture>?,
   policy: Policy,
   requests: [Request],
   polls: Size,
@@ -94,7 +92,7 @@ fn run_threads(
     // The result is boxed, because with_threads makes room for one for each possible thread.
     front = cores.with_threads(
       Threads,
-      () => Box.of(run_front(scenario, capture, policy, requests, polls, on_move)),
+      () => Box.of(run_front(workload, scenario, policy, requests, polls, on_move)),
       worker => run_worker(worker, polls, on_leave),
     )
 
@@ -171,16 +169,17 @@ type Front {
   }
 
 fn run_front(
+  workload: Workload,
   scenario: Scenario,
-  capture: Frozen<Capture>?,
   policy: Policy,
   requests: [Request],
   polls: Size,
   on_move: fn(Move),
 ) -> Front {
-  // All of the scenario's packets have been sent before any queue is closed.
+  // All of the workload's packets have been sent before any queue is closed.
   claim if succeeds {
-    result.dispatcher.arrived.size == scenario.packets and result.dispatcher.has_delivered_all()
+    result.dispatcher.arrived.size == workload.packet_count()
+      and result.dispatcher.has_delivered_all()
   }
 
   claim before Front.run_window(_, _) { Inboxes.close never called }
@@ -214,24 +213,25 @@ fn run_front(
 
   claim if succeeds {
     every dropped in result.agenda.dropped {
-      (dropped.reason == :too_late) == (dropped.request.round * scenario.window >= scenario.packets)
+      (dropped.reason == :too_late)
+        == (dropped.request.round * scenario.window >= workload.packet_count())
     }
   }
 
-  source = Source.new(scenario, capture)
+  source = workload.start(scenario)
   bucket_sizes = source.bucket_sizes()
   for id in 0..scenario.workers {
     worker = Worker.new(id, scenario, bucket_sizes)
     if not Threads.start(worker) { fail ThreadRefused { worker: id } }
   }
 
-  var remaining: Int = scenario.packets
+  var remaining: Int = workload.packet_count()
   var front = Front {
     source,
     dispatcher: Dispatcher.new(scenario),
     placement: Placement.new(scenario),
     agenda: Agenda.new(requests),
-    imbalance: Imbalance.new(scenario.workers, scenario.packets.ceil_div(scenario.window)),
+    imbalance: Imbalance.new(scenario.workers, workload.packet_count().ceil_div(scenario.window)),
     burst_size: burst_size(scenario),
     poller: Poller.new(polls),
     outgoing: List.filled_by(scenario.workers, _ => Deque<Message>()),
@@ -242,7 +242,7 @@ fn run_front(
     invariant front.dispatcher.held_now() == 0 and remaining > 0
     invariant front.agenda.given == requests
       and front.agenda.has_judged_through(front.placement.round)
-    invariant front.dispatcher.arrived.size + remaining == scenario.packets
+    invariant front.dispatcher.arrived.size + remaining == workload.packet_count()
     invariant front.dispatcher.arrived.size == front.placement.round * scenario.window
 
     packet_count = min(remaining, scenario.window)
@@ -254,9 +254,9 @@ fn run_front(
 
   // The rounds that were judged are just those that packets followed.
   spec last = front.placement.round
-  prove (last - 1) * scenario.window < scenario.packets <= last * scenario.window
+  prove (last - 1) * scenario.window < workload.packet_count() <= last * scenario.window
   prove every round: Int {
-    (round * scenario.window < scenario.packets) == (round < last)
+    (round * scenario.window < workload.packet_count()) == (round < last)
   }
 
   front.agenda.close()

@@ -1,23 +1,16 @@
 import sim
 import tasks
 import ./agenda { Reason }
-import ./billing
 import ./bucket { Usage }
+import ./capture { Capture }
 import ./capture_line { Line }
 import ./packet { Connection }
 import ./plain
-import ./scenario { Pattern }
+import ./scenario { Pattern, Recipe }
 import ./subscribers { Blocks, default_block }
-import ./traffic { connections_by_bucket }
 
-const small = Scenario {
-  packets: 60,
-  connections: 99,
-  buckets: 12,
-  window: 10,
-  cooldown: 0,
-  work: 0,
-}
+const small = Scenario { buckets: 12, window: 10, cooldown: 0, work: 0 }
+const brief = Recipe { packets: 60, connections: 99 }
 
 // The ranges that generated settings are drawn from.
 type FewWorkers = Int where 1 <= it <= 4
@@ -41,33 +34,42 @@ fn Sightings.so_far(self) -> Sightings { self }
 // Lets a test check that its run had what it's meant to try.
 data Counts { moves: Int, held: Int, holdable: Int, reasons: Set<Reason> }
 
-fn capture_of(lines: [Line], settings: Scenario) -> Frozen<Capture> {
-  var capture = Capture.new(settings.buckets, Blocks.new([default_block]))
+// A workload, and the packets that the plain version finds in it.
+data Sample { workload: Workload, arrived: List<plain.Arrival> }
+
+fn made_up(recipe: Recipe, scenario: Scenario) -> Sample {
+  workload = Workload.make_up(recipe, scenario, keeps_addresses: true)
+  Sample { workload, arrived: plain.arrivals(recipe, scenario) }
+}
+
+fn replayed(lines: [Line], scenario: Scenario) -> Sample {
+  Sample { workload: :replayed(capture_of(lines, scenario)), arrived: plain.replayed(lines) }
+}
+
+fn capture_of(lines: [Line], scenario: Scenario) -> Frozen<Capture> {
+  var capture = Capture.new(scenario.buckets, Blocks.new([default_block]))
   for line in lines { capture.add(line) }
   Frozen.of(capture)
 }
 
 // Runs the threads, and compares them with a plain version that has no queues, batches or markers.
-// A worker sleeps for `stall` after each batch. If there are `lines`, they're replayed.
+// A worker sleeps for `stall` after each batch.
 fn expect_same_as_plain(
-  settings: Scenario,
+  sample: Sample,
+  scenario: Scenario,
   policy: Policy,
   polls: Size = 0,
   stall: Duration = 0s,
-  lines: [Line] = [],
   requests: [Request] = [],
 ) -> Counts {
-  capture: Frozen<Capture>? = if lines.is_empty() { none } else { capture_of(lines, settings) }
-  scenario = capture?.scenario(settings) else settings
-  arrived = if lines.is_empty() { plain.arrivals(scenario) } else { plain.replayed(lines) }
-  connections = capture?.connections_by_bucket else connections_by_bucket(scenario)
-  (ending, seen) = run_witnessed(scenario, capture, policy, requests, polls, stall)
+  Sample { workload, arrived } = sample
+  connections = workload.connections_by_bucket()
+  (ending, seen) = run_witnessed(workload, scenario, policy, requests, polls, stall)
   expected = plain.run(arrived, scenario, policy, requests)
 
   expect_same_order(seen.left, arrived, connections)
   expect usages(ending.workers, connections) == plain.usages(arrived, scenario.work)
-  expect billing.bill(ending.workers, connections, Blocks.new([default_block]))
-    == plain.bill(arrived)
+  expect workload.bill(ending.workers) == plain.bill(arrived)
 
   outcome = ending.outcome(policy)
   expect seen.moved == expected.moves
@@ -81,8 +83,8 @@ fn expect_same_as_plain(
 }
 
 fn run_witnessed(
+  workload: Workload,
   scenario: Scenario,
-  capture: Frozen<Capture>?,
   policy: Policy,
   requests: [Request],
   polls: Size,
@@ -90,8 +92,8 @@ fn run_witnessed(
 ) -> (Ending, Sightings) {
   with Witness = Sightings {} {
     ending = run_threads(
+      workload,
       scenario,
-      capture,
       policy,
       requests,
       polls,
@@ -140,7 +142,7 @@ test "in any order of the threads, even with the smallest queues, a run matches 
   scenario = Scenario { ..small, batch: each(1, 4), queue: each(1, 8) }
   polls = each(0, 1)
   simulate(only: [], () => {
-    expect expect_same_as_plain(scenario, :heaviest, polls).moves >= 4
+    expect expect_same_as_plain(made_up(brief, scenario), scenario, :heaviest, polls).moves >= 4
   })
 }
 
@@ -158,60 +160,61 @@ test "with any settings, a run matches the plain one" (
   cooldown: ShortCooldown,
   work: FewPasses,
 ) {
-  scenario = Scenario {
-    traffic,
-    seed,
-    packets,
-    window,
-    connections,
-    buckets,
-    batch,
-    workers,
-    queue: queue_size,
-    cooldown,
-    work,
-  }
+  recipe = Recipe { traffic, seed, packets, connections }
+  scenario = Scenario { window, buckets, batch, workers, queue: queue_size, cooldown, work }
 
-  _ = expect_same_as_plain(scenario, policy)
+  _ = expect_same_as_plain(made_up(recipe, scenario), scenario, policy)
 }
 
 test "states that come back in the middle of a window release their packets in order" {
-  scenario = Scenario { ..small, packets: 900, window: 300, batch: 16, queue: 2 }
+  recipe = Recipe { ..brief, packets: 900 }
+  scenario = Scenario { ..small, window: 300, batch: 16, queue: 2 }
   simulate(only: [], () => {
-    counts = expect_same_as_plain(scenario, :heaviest)
+    counts = expect_same_as_plain(made_up(recipe, scenario), scenario, :heaviest)
     expect counts.moves >= 2 and 0 < counts.held < counts.holdable
   })
 }
 
 // The queues are too long to slow the dispatcher, so only waiting for the states holds it back.
 test "however far behind the workers are, a move holds no more than one window's packets" {
-  scenario = Scenario { ..small, packets: 1200, window: 300, batch: 1, queue: 2000, moves: 1 }
-  counts = expect_same_as_plain(scenario, each(Policy.heaviest, :best_fit), stall: 1s)
+  recipe = Recipe { ..brief, packets: 1200 }
+  scenario = Scenario { ..small, window: 300, batch: 1, queue: 2000, moves: 1 }
+  counts = expect_same_as_plain(
+    made_up(recipe, scenario),
+    scenario,
+    each(Policy.heaviest, :best_fit),
+    stall: 1s,
+  )
   expect counts.moves == 3 and counts.held > 0
 }
 
 test "a state that's late for a whole window has all of its bucket's packets held" {
-  scenario = Scenario { ..small, packets: 600, window: 300, batch: 4, queue: 50 }
+  recipe = Recipe { ..brief, packets: 600 }
+  scenario = Scenario { ..small, window: 300, batch: 4, queue: 50 }
   simulate(only: [], () => {
-    counts = expect_same_as_plain(scenario, :heaviest, stall: 1s)
+    counts = expect_same_as_plain(made_up(recipe, scenario), scenario, :heaviest, stall: 1s)
     expect counts.held == counts.holdable > 0
   })
 }
 
 // There are so few connections that each has packets before its bucket moves, and after.
 test "the payload work is done, and a checksum carries on after its bucket moves" {
-  scenario = Scenario { ..small, traffic: :even, connections: 8, batch: 4, work: each(1, 3) }
-  simulate(only: [], () => { expect expect_same_as_plain(scenario, :best_fit).moves >= 4 })
+  recipe = Recipe { ..brief, traffic: :even, connections: 8 }
+  scenario = Scenario { ..small, batch: 4, work: each(1, 3) }
+  simulate(only: [], () => {
+    expect expect_same_as_plain(made_up(recipe, scenario), scenario, :best_fit).moves >= 4
+  })
 }
 
 test "batches that take a worker several runs to read give the plain checksums too" {
-  scenario = Scenario { ..small, packets: 3000, window: 1000, workers: 2, batch: 600, work: 1 }
-  expect expect_same_as_plain(scenario, :heaviest).moves >= 2
+  recipe = Recipe { ..brief, packets: 3000 }
+  scenario = Scenario { ..small, window: 1000, workers: 2, batch: 600, work: 1 }
+  expect expect_same_as_plain(made_up(recipe, scenario), scenario, :heaviest).moves >= 2
 }
 
 // The heap memory in all that the dispatcher and the workers still have when a run ends.
-fn memory_after(scenario: Scenario, policy: Policy) -> Int {
-  ending = run_threads(scenario, none, policy, [], 0, _ => {}, (_, _) => {})
+fn memory_after(recipe: Recipe, scenario: Scenario, policy: Policy) -> Int {
+  ending = run_threads(:made_up(recipe, none), scenario, policy, [], 0, _ => {}, (_, _) => {})
   var copies = List<Ending>()
   sim.bytes_allocated(() => copies.push(ending))
 }
@@ -219,14 +222,15 @@ fn memory_after(scenario: Scenario, policy: Policy) -> Int {
 // The spare lists come and go, by less than a kilobyte. Anything that's kept for each packet,
 // window or move would add several.
 test "a run that's ten times as long keeps no more memory" {
-  scenario = Scenario { ..small, traffic: each(Pattern.all), batch: 4, queue: 2 }
+  recipe = Recipe { ..brief, traffic: each(Pattern.all) }
+  scenario = Scenario { ..small, batch: 4, queue: 2 }
   policy = each(Policy.all)
-  short = memory_after(Scenario { ..scenario, packets: 600 }, policy)
-  expect memory_after(Scenario { ..scenario, packets: 6000 }, policy) - short < 1024
+  short = memory_after(Recipe { ..recipe, packets: 600 }, scenario, policy)
+  expect memory_after(Recipe { ..recipe, packets: 6000 }, scenario, policy) - short < 1024
 }
 
 test "a whole run's audit fails if a packet never reached its worker, or came out of order" {
-  var ending = run_threads(small, none, :heaviest, [], 0, _ => {}, (_, _) => {})
+  var ending = run_threads(:made_up(brief, none), small, :heaviest, [], 0, _ => {}, (_, _) => {})
   var lost = List<Packet>()
   ending.front.value.source.send(1, packets => lost.extend(packets))
   expect ending.outcome(:heaviest).audit is Audit { out_of_order: 0, wrong_totals: 1, .. }
@@ -239,10 +243,11 @@ test "a whole run's audit fails if a packet never reached its worker, or came ou
 
 // On the simulated clock, a packet takes its worker a second, and nothing else takes any time.
 test "a run's handover delays and its duration are what the workers' backlogs make them" {
-  scenario = Scenario { ..small, seed: each(1..4), batch: 1, queue: 99, moves: 1 }
+  recipe = Recipe { ..brief, seed: each(1..4) }
+  scenario = Scenario { ..small, batch: 1, queue: 99, moves: 1 }
   var model = plain.Balancer.new(scenario), move: Move? = none, expected = Delays.new()
   var now = 0s, busy_until = List.filled(scenario.workers, 0s)
-  for window in plain.arrivals(scenario).chunks(scenario.window) {
+  for window in plain.arrivals(recipe, scenario).chunks(scenario.window) {
     var loads = List.filled(scenario.buckets, 0), held = 0
     marker_reached = if move is some(own) { max(now, busy_until[own.from]) } else { now }
     for packet in window {
@@ -262,8 +267,16 @@ test "a run's handover delays and its duration are what the workers' backlogs ma
     move = model.rebalance(:heaviest, loads).first()
   }
 
-  outcome =
-    run(scenario, none, :heaviest, [], 0, _ => {}, (_, _) => { _ = tasks.sleep(1s) }, _ => [])
+  outcome = run(
+    :made_up(recipe, none),
+    scenario,
+    :heaviest,
+    [],
+    0,
+    _ => {},
+    (_, _) => { _ = tasks.sleep(1s) },
+    _ => [],
+  )
   expect outcome.handover_delays == expected and expected.count() >= 3
   expect outcome.elapsed == busy_until.max()
 }
@@ -287,20 +300,12 @@ test "on a shared core, looking at the queues adds little to a run, whatever the
   workers: FewWorkers,
   queue_size: ShortQueue,
 ) {
-  scenario = Scenario {
-    ..small,
-    traffic,
-    packets: 200 * batch,
-    window: 100,
-    batch,
-    workers,
-    queue: queue_size,
-  }
-
+  recipe = Recipe { ..brief, traffic, packets: 200 * batch }
+  scenario = Scenario { ..small, window: 100, batch, workers, queue: queue_size }
   [sleeping, looking] = [0, 30].map(polls => with Clock = OneCore {} {
     run(
+      :made_up(recipe, none),
       scenario,
-      none,
       policy,
       [],
       polls,
@@ -315,10 +320,10 @@ test "on a shared core, looking at the queues adds little to a run, whatever the
 }
 
 test "in any order of the threads, a replay matches the plain one as its buckets move" {
-  settings = Scenario { ..small, batch: each(1, 4), queue: 1 }
+  scenario = Scenario { ..small, batch: each(1, 4), queue: 1 }
   lines = plain.random_lines(1, 60)
   simulate(only: [], () => {
-    expect expect_same_as_plain(settings, :heaviest, lines: lines).moves >= 4
+    expect expect_same_as_plain(replayed(lines, scenario), scenario, :heaviest).moves >= 4
   })
 }
 
@@ -331,27 +336,26 @@ test "with any capture and settings, a replay matches the plain one" (
   batch: Many,
   workers: FewWorkers,
 ) {
-  settings = Scenario { ..small, window, buckets, batch, workers }
-  _ = expect_same_as_plain(settings, policy, lines: plain.random_lines(seed, packets))
+  scenario = Scenario { ..small, window, buckets, batch, workers }
+  _ = expect_same_as_plain(replayed(plain.random_lines(seed, packets), scenario), scenario, policy)
 }
 
 test "a replay's payloads are read, and a window may have many chunks" {
-  _ = expect_same_as_plain(
-    Scenario { ..small, work: 1 },
-    :best_fit,
-    lines: plain.random_lines(1, 40),
-  )
-  _ = expect_same_as_plain(
-    Scenario { ..small, window: 700 },
-    :best_fit,
-    lines: plain.random_lines(1, 1500),
-  )
+  for (scenario, packets) in [
+    (Scenario { ..small, work: 1 }, 40),
+    (Scenario { ..small, window: 700 }, 1500),
+  ] {
+    _ = expect_same_as_plain(
+      replayed(plain.random_lines(1, packets), scenario),
+      scenario,
+      :best_fit,
+    )
+  }
 }
 
 test "a replay's audit goes by the capture" {
   capture = capture_of(plain.random_lines(1, 30), small)
-  var ending =
-    run_threads(capture.scenario(small), capture, :heaviest, [], 0, _ => {}, (_, _) => {})
+  var ending = run_threads(:replayed(capture), small, :heaviest, [], 0, _ => {}, (_, _) => {})
   sent = capture.records.value_at(0)
   extra = Packet.new(sent.flow, 20, sent.packets)
   owner = ending.front.value.placement.owners[extra.bucket()]
@@ -362,9 +366,9 @@ test "a replay's audit goes by the capture" {
 test "in any order of the threads, requested moves match the plain ones" {
   scenario = Scenario { ..small, batch: each(1, 4), queue: 1, cooldown: 1, moves: 1 }
   policy = each(Policy.fixed, :heaviest)
-  requests = plain.random_requests(1, 80, scenario)
+  requests = plain.random_requests(1, 80, brief.packets, scenario)
   simulate(only: [], () => {
-    counts = expect_same_as_plain(scenario, policy, requests: requests)
+    counts = expect_same_as_plain(made_up(brief, scenario), scenario, policy, requests: requests)
     expect counts.moves >= 4 and counts.reasons == Set.of(Reason.all)
   })
 }
@@ -379,9 +383,14 @@ test "with any requests, made-up and replayed traffic match the plain one" (
   cooldown: ShortCooldown,
   moves: FewMoves,
 ) {
-  scenario = Scenario { ..small, seed, packets: 200, window, workers, batch: 4, cooldown, moves }
+  scenario = Scenario { ..small, window, workers, batch: 4, cooldown, moves }
+  packets = 200
+  sample = if is_replay {
+    replayed(plain.random_lines(seed, packets), scenario)
+  } else {
+    made_up(Recipe { ..brief, seed, packets }, scenario)
+  }
 
-  lines = plain.random_lines(seed, if is_replay { scenario.packets } else { 0 })
-  requests = plain.random_requests(seed, request_count, scenario)
-  _ = expect_same_as_plain(scenario, policy, lines: lines, requests: requests)
+  requests = plain.random_requests(seed, request_count, packets, scenario)
+  _ = expect_same_as_plain(sample, scenario, policy, requests: requests)
 }

@@ -7,21 +7,20 @@ import cores
 import io
 import unix { Stderr }
 import ./balancer { Policy }
-import ./billing { bill }
-import ./capture { Capture, read_capture }
+import ./capture { read_capture }
 import ./gateway { Outcome }
 import ./input { read_unchanged }
-import ./packet { Connection }
 import ./report { dropped_line, each_usage_line, report }
 import ./request { Request }
-import ./scenario { Scenario }
+import ./scenario { Recipe, Scenario }
 import ./subscribers { Block, Blocks, default_block }
 import ./trace { Printer, Trace, leave_lines, move_line }
-import ./traffic { connections_by_bucket }
+import ./workload { Workload }
 
 // Spreads traffic over worker threads, and compares policies for moving it between them.
 data Options {
   policies: List<Policy>,  // a policy to run; without any, all are compared
+  recipe: Recipe,
   scenario: Scenario,
   requests: List<Request>,   // a move to make in that round, if it helps and isn't too soon
   replay: cli.FileOrDash?,   // a capture to take the packets from
@@ -75,37 +74,29 @@ fn Options.blocks(self) -> Blocks {
   if @subscribers.is_empty() { Blocks.new([default_block]) } else { Blocks.new(@subscribers) }
 }
 
-fn load_capture(options: Options) -> Frozen<Capture>? {
-  file = try options.replay
-  Frozen.of(
-    read_unchanged(
-      file.path(),
-      input => read_capture(input, options.scenario.buckets, options.blocks()),
-    )
-  )
+fn load_workload(options: Options) -> Workload {
+  Options { recipe, scenario, .. } = options
+  file = options.replay
+    else return Workload.make_up(recipe, scenario, keeps_addresses: options.trace or options.usage)
+
+  blocks = options.blocks()
+  capture = read_unchanged(file.path(), input => read_capture(input, scenario.buckets, blocks))
+  :replayed(Frozen.of(capture))
 }
 
-fn run(options: Options, scenario: Scenario, capture: Frozen<Capture>?, policy: Policy) -> Outcome {
-  needs_addresses = options.trace or options.usage
-  made_up = if needs_addresses and capture is none { connections_by_bucket(scenario) } else { [] }
-  connections: [List<Connection>] = if capture is some(own) {
-    own.connections_by_bucket
-  } else {
-    made_up
-  }
-
+fn run(options: Options, workload: Workload, policy: Policy) -> Outcome {
   with Trace = Printer {} {
     gateway.run(
-      scenario,
-      capture,
+      workload,
+      options.scenario,
       policy,
       options.requests,
-      gateway.polls_for(scenario, cores.count()),
+      gateway.polls_for(options.scenario, cores.count()),
       move => if options.trace { Trace.print(move_line(policy, move)) },
       (worker, batch) => if options.trace {
-        Trace.print(leave_lines(policy, worker, batch, connections))
+        Trace.print(leave_lines(policy, worker, batch, workload.connections_by_bucket()))
       },
-      workers => if options.usage { bill(workers, connections, options.blocks()) } else { [] },
+      workers => if options.usage { workload.bill(workers) } else { [] },
     )
   }
 }
@@ -133,10 +124,10 @@ fn print_usage(outcomes: [Outcome]) {
 fn main() -> u8 {
   // Unless something is refused, it reports, and exits with 1 just if any audit failed. Otherwise
   // it exits with 0, or with 101 if a dropped request couldn't be printed.
-  claim if read_options never failed _ and load_capture never failed _ and run never failed _ {
+  claim if read_options never failed _ and load_workload never failed _ and run never failed _ {
     (report called or print_usage called)
       and (result == 1 or result == if print_dropped returned false { 101 } else { 0 })
-      and (result != 1) == every run(_, _, _, _) returned outcome {
+      and (result != 1) == every run(_, _, _) returned outcome {
         outcome.audit.out_of_order == 0 and outcome.audit.wrong_totals == 0
       }
   }
@@ -145,10 +136,10 @@ fn main() -> u8 {
   claim before print_usage(_) { read_options returned Options { usage: true, .. } }
 
   // A refused capture exits with 2 before any policy runs, so not even a trace is printed.
-  claim if load_capture failed _ { result == 2 and run never called }
+  claim if load_workload failed _ { result == 2 and run never called }
 
   // Each policy's dropped requests are printed, and only once.
-  claim after run(_, _, _, _) returned outcome { print_dropped(outcome) called }
+  claim after run(_, _, _) returned outcome { print_dropped(outcome) called }
   claim before print_dropped(_) { print_dropped.calls.size < run.calls.size }
 
   // Exit code 0 means that nothing that was meant for standard error was lost.
@@ -157,12 +148,11 @@ fn main() -> u8 {
   }
 
   options = read_options() catch e { return cli.report(e) }
-  capture = load_capture(options) catch e { return io.report(2, "flowmove: {e}") }
-  scenario = capture?.scenario(options.scenario) else options.scenario
+  workload = load_workload(options) catch e { return io.report(2, "flowmove: {e}") }
   var outcomes = List<Outcome>(), are_drops_reported = true
   for policy in Policy.all {
     if not options.policies.is_empty() and not options.policies.has(policy) { continue }
-    outcome = run(options, scenario, capture, policy) catch e {
+    outcome = run(options, workload, policy) catch e {
       return io.report(3, "flowmove: the system refused a thread for worker {e.worker}")
     }
 
@@ -173,7 +163,7 @@ fn main() -> u8 {
   if options.usage {
     print_usage(outcomes)
   } else {
-    Console.print(report(scenario, outcomes, is_replay: capture is not none).trim_end())
+    Console.print(report(workload, options.scenario, outcomes).trim_end())
   }
 
   if not outcomes.all(outcome => outcome.audit.is_clean()) { return 1 }

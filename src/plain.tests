@@ -10,7 +10,7 @@ import ./capture_line { Line }
 import ./packet { Connection, Packet }
 import ./placement { Move }
 import ./request { Request }
-import ./scenario { Scenario }
+import ./scenario { Recipe, Scenario }
 
 pub data Arrival { connection: Connection, size: Int, sequence: Int }
 
@@ -19,11 +19,11 @@ pub fn Arrival.of(packet: Packet, connections_by_bucket: [List<Connection>]) -> 
   Arrival { connection, size: packet.size(), sequence: packet.sequence }
 }
 
-// Returns all of the scenario's packets, in the order that they arrive.
-pub fn arrivals(scenario: Scenario) -> List<Arrival> {
-  var rng = random.new(scenario.seed)
+// Returns all of the recipe's packets, in the order that they arrive.
+pub fn arrivals(recipe: Recipe, scenario: Scenario) -> List<Arrival> {
+  var rng = random.new(recipe.seed)
   connections = List.filled_by(
-    scenario.connections,
+    recipe.connections,
     i => Connection.new(
       Endpoint { address: u32(0x6440_0000 + i / 4), port: u16(49_152 + i % 4) },
       Endpoint { address: u32(0xc612_0000 + rng.below(1 << 17)), port: 443 },
@@ -31,13 +31,13 @@ pub fn arrivals(scenario: Scenario) -> List<Arrival> {
   )
 
   var arrived = List<Arrival>(), busy = List<Connection>(), sent = Map<Connection, Int>()
-  for i in 0..scenario.packets {
-    if i % scenario.packets.ceil_div(scenario.traffic.phases) == 0 {
-      busy = busy_slots(scenario, connections, edit rng)
+  for i in 0..recipe.packets {
+    if i % recipe.packets.ceil_div(recipe.traffic.phases) == 0 {
+      busy = busy_slots(recipe, scenario, connections, edit rng)
     }
 
     bits = rng.next()
-    connection = if Int((bits >> 18) % 0x4000) < scenario.traffic.busy_percent * 0x4000 / 100 {
+    connection = if Int((bits >> 18) % 0x4000) < recipe.traffic.busy_percent * 0x4000 / 100 {
       busy[(bits >> 8) % 1024]
     } else {
       connections[Int(bits >> 32) * connections.size / (1 << 32)]
@@ -58,6 +58,7 @@ pub fn arrivals(scenario: Scenario) -> List<Arrival> {
 }
 
 fn busy_slots(
+  recipe: Recipe,
   scenario: Scenario,
   connections: [Connection],
   edit rng: random.Rng,
@@ -68,7 +69,7 @@ fn busy_slots(
     connection => connection.bucket(scenario.buckets) % scenario.workers == worker
   )
 
-  chosen = unlucky.first_items(scenario.traffic.busy_count)
+  chosen = unlucky.first_items(recipe.traffic.busy_count)
   weights = List.filled_by(chosen.size, rank => 1.0 / F64(rank + 1))
   List.filled_by(1024, _ => chosen[rng.weighted(weights) else panic("one was chosen")])
 }
@@ -272,10 +273,15 @@ fn Balancer.dropped(self) -> List<Dropped> {
 }
 
 // Makes up requests in no order, some of which are for the last round or the one after it.
-pub fn random_requests(seed: Int, count: Int, scenario: Scenario) -> List<Request> {
+pub fn random_requests(
+  seed: Int,
+  count: Int,
+  packet_count: Int,
+  scenario: Scenario,
+) -> List<Request> {
   var rng = random.new(seed)
   List.filled_by(count, _ => Request {
-    round: rng.between(1, scenario.packets.ceil_div(scenario.window) + 1),
+    round: rng.between(1, packet_count.ceil_div(scenario.window) + 1),
     bucket: rng.below(scenario.buckets),
     to: rng.below(scenario.workers),
   })

@@ -7,23 +7,22 @@ import ./balancer { Policy }
 import ./delays { Delays }
 import ./gateway { Outcome }
 import ./scenario { Scenario }
+import ./workload { Workload }
 
 // With more workers than this, a row only has room for the range of their shares.
 const max_listed_workers = 8
 
 const bars = ['▁', '▂', '▃', '▄', '▅', '▆', '▇', '█']
 
-pub fn report(scenario: Scenario, outcomes: [Outcome], is_replay: Bool = false) -> Text {
-  [heading(scenario, is_replay), comparison(outcomes), timelines(outcomes), audits(outcomes)].join(
-    "\n"
-  )
+pub fn report(workload: Workload, scenario: Scenario, outcomes: [Outcome]) -> Text {
+  parts = [heading(workload, scenario), comparison(outcomes), timelines(outcomes), audits(outcomes)]
+  parts.join("\n")
 }
 
-fn heading(scenario: Scenario, is_replay: Bool) -> Text {
-  kind = if is_replay { "replayed" } else { scenario.traffic.name }
-  "{counted(scenario.packets, "packet")} of {kind} traffic: "
-    + "{counted(scenario.connections, "connection")}, {counted(scenario.buckets, "bucket")}, "
-    + "{counted(scenario.workers, "worker")}\n"
+fn heading(workload: Workload, scenario: Scenario) -> Text {
+  "{counted(workload.packet_count(), "packet")} of {workload.title()} traffic: "
+    + "{counted(workload.connection_count(), "connection")}, "
+    + "{counted(scenario.buckets, "bucket")}, {counted(scenario.workers, "worker")}\n"
 }
 
 fn counted(count: Int, noun: Str) -> Text {

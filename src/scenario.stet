@@ -21,19 +21,26 @@ pub table Pattern | busy_count: Int | busy_percent: Int | phases: Int {
   elephant        | 1               | 60                | 1
 }
 
-pub data Scenario {
-  traffic: Pattern = :shifting,  // the pattern of traffic
-  packets: PacketCount = 5_000_000,  // packets to send
+// How to make up traffic. A replay has a capture instead.
+pub data Recipe {
+  traffic: Pattern = :shifting,           // the pattern of traffic
+  packets: PacketCount = 5_000_000,       // packets to send
   connections: ConnectionCount = 10_000,  // connections to make up
-  seed: Int = 1,  // the same seed makes the same traffic
-  workers: WorkerCount = 3,  // worker threads, besides the dispatcher's
-  buckets: BucketCount = 256,  // buckets that connections are hashed into
-  batch: Positive = 256,  // packets in a full batch
-  queue: Positive = 16,  // messages that fit in a worker's queue
-  work: u8 = 1,  // times that a worker reads each payload
-  window: Positive = 20_000,  // packets between balancing rounds
-  moves: Size = 4,  // the most moves in a round
-  cooldown: Size = 4,  // rounds that a bucket stays put after the one in which it moved
+  seed: Int = 1,                          // the same seed makes the same traffic
 }
 
-Scenario is cli.Cli { traffic as "--traffic" }
+Recipe is cli.Cli { traffic as "--traffic" }
+
+// How the gateway is set up, whatever its traffic is.
+pub data Scenario {
+  workers: WorkerCount = 3,    // worker threads, besides the dispatcher's
+  buckets: BucketCount = 256,  // buckets that connections are hashed into
+  batch: Positive = 256,       // packets in a full batch
+  queue: Positive = 16,        // messages that fit in a worker's queue
+  work: u8 = 1,                // times that a worker reads each payload
+  window: Positive = 20_000,   // packets between balancing rounds
+  moves: Size = 4,             // the most moves in a round
+  cooldown: Size = 4,          // rounds that a bucket stays put after the one in which it moved
+}
+
+Scenario is cli.Cli

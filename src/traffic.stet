@@ -2,9 +2,9 @@
 import random
 import ./address { Endpoint }
 import ./draws { Draw, Odds, block_size, busy_slot_of, busy_slots, sender_of, size_of }
-import ./packet { BucketId, Connection, Flow, Packet, WorkerId }
+import ./packet { BucketCount, BucketId, Connection, Flow, Packet, WorkerCount, WorkerId }
 import ./packet { bucket_of, first_owner, flow_bits, flow_of, slot_of }
-import ./scenario { Scenario }
+import ./scenario { Recipe, Scenario }
 import ./sending { Sent, chunk_size, new_chunk, prefetch_distance }
 
 const first_subscriber: u32 = 0x6440_0000  // 100.64.0.0, the block that's kept for providers
@@ -24,7 +24,8 @@ fn Sender.flow(self) -> Flow { @word % (1 << flow_bits) }
 fn Sender.recent_bytes(self) -> Int { Int(@word >> flow_bits) }
 
 pub type Traffic {
-  scenario: Scenario,
+  recipe: Recipe,
+  worker_count: WorkerCount,
   rng: random.Rng,
   senders: List<Sender>,
 
@@ -49,16 +50,16 @@ pub type Traffic {
   packets: List<Packet> = new_chunk(),
 }
 
-pub fn Traffic.new(scenario: Scenario) -> Traffic {
+pub fn Traffic.new(recipe: Recipe, scenario: Scenario) -> Traffic {
   // No two connections are given the same slot, where each would be charged for the other's bytes.
-  claim result.senders.size == scenario.connections
+  claim result.senders.size == recipe.connections
   claim every j, later in result.senders {
     every i in 0..j { result.senders[i].flow() != later.flow() }
   }
 
   var senders = List<Sender>(), bucket_sizes = List<Size>.filled(scenario.buckets, 0)
-  senders.reserve(scenario.connections)
-  rng = make_up_connections(scenario, (bucket, _) => {
+  senders.reserve(recipe.connections)
+  rng = make_up_connections(recipe, scenario.buckets, (bucket, _) => {
     invariant every sender in senders {
       bucket_of(sender.flow()) < bucket_sizes.size
         and slot_of(sender.flow()) < bucket_sizes[bucket_of(sender.flow())]
@@ -70,18 +71,22 @@ pub fn Traffic.new(scenario: Scenario) -> Traffic {
   })
 
   odds = Odds {
-    busy_below: u16(scenario.traffic.busy_percent * 0x4000 / 100),
-    connections: u32(scenario.connections),
+    busy_below: u16(recipe.traffic.busy_percent * 0x4000 / 100),
+    connections: u32(recipe.connections),
   }
 
-  Traffic { scenario, rng, senders, bucket_sizes, odds }
+  Traffic { recipe, worker_count: scenario.workers, rng, senders, bucket_sizes, odds }
 }
 
 // Lists the connection in each slot of each bucket. Only a trace and usage need their addresses, so
 // Traffic doesn't keep them.
-pub fn connections_by_bucket(scenario: Scenario) -> List<List<Connection>> {
-  var buckets = List.filled(scenario.buckets, List<Connection>())
-  _ = make_up_connections(scenario, (bucket, connection) => buckets[bucket].push(connection))
+pub fn connections_by_bucket(recipe: Recipe, bucket_count: BucketCount) -> List<List<Connection>> {
+  var buckets = List.filled(bucket_count, List<Connection>())
+  _ = make_up_connections(
+    recipe,
+    bucket_count,
+    (bucket, connection) => buckets[bucket].push(connection),
+  )
   buckets
 }
 
@@ -90,11 +95,15 @@ pub fn connections_by_bucket(scenario: Scenario) -> List<List<Connection>> {
 // A connection's slot is its place among its bucket's visits. So `Traffic.new` and
 // `connections_by_bucket` both have to go by this, or subscribers would pay for each other's bytes,
 // and the audit wouldn't notice.
-fn make_up_connections(scenario: Scenario, visit: fn(BucketId, Connection)) -> random.Rng {
-  var rng = random.new(scenario.seed)
-  for number in 0..scenario.connections {
+fn make_up_connections(
+  recipe: Recipe,
+  bucket_count: BucketCount,
+  visit: fn(BucketId, Connection),
+) -> random.Rng {
+  var rng = random.new(recipe.seed)
+  for number in 0..recipe.connections {
     connection = make_up_connection(number, edit rng)
-    visit(connection.bucket(scenario.buckets), connection)
+    visit(connection.bucket(bucket_count), connection)
   }
 
   rng
@@ -187,7 +196,7 @@ fn Traffic.begin_phase(edit self) {
     @busy[slot] = chosen[@rng.weighted(weights) else panic("a phase has a busy connection")]
   }
 
-  @left_in_phase = @scenario.packets.ceil_div(@scenario.traffic.phases)
+  @left_in_phase = @recipe.packets.ceil_div(@recipe.traffic.phases)
 }
 
 // Chooses connections that all start out on one worker, which is the bad luck that overloads it.
@@ -198,12 +207,12 @@ fn Traffic.choose_busy_senders(edit self) -> List<u32> {
   for offset in 0..@senders.size {
     sender = (start + offset) % @senders.size
     if @first_worker_of(sender) == unlucky_worker { chosen.push(u32(sender)) }
-    if chosen.size == @scenario.traffic.busy_count { break }
+    if chosen.size == @recipe.traffic.busy_count { break }
   }
 
   chosen
 }
 
 fn Traffic.first_worker_of(self, sender: Int) -> WorkerId {
-  first_owner(bucket_of(@senders[sender].flow()), @scenario.workers)
+  first_owner(bucket_of(@senders[sender].flow()), @worker_count)
 }

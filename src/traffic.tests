@@ -1,15 +1,17 @@
 import ./plain
 import ./scenario { Pattern }
 
+const usual = Scenario {}
+
 fn Traffic.next_packets(edit self, count: Int) -> List<Packet> {
   var packets = List<Packet>()
   @send(count, chunk => packets.extend(chunk))
   packets
 }
 
-fn packets_of(scenario: Scenario) -> List<Packet> {
-  var traffic = Traffic.new(scenario)
-  traffic.next_packets(scenario.packets)
+fn packets_of(recipe: Recipe, scenario: Scenario = usual) -> List<Packet> {
+  var traffic = Traffic.new(recipe, scenario)
+  traffic.next_packets(recipe.packets)
 }
 
 // Returns the worker that would get the most of these packets if nothing moved, and its percentage.
@@ -20,13 +22,13 @@ fn busiest_worker(packets: [Packet]) -> (Int, Int) {
   (worker, 100 * counts[worker] / packets.size)
 }
 
-fn expect_exact_records(scenario: Scenario) {
-  var traffic = Traffic.new(scenario), records = List<Sent>()
-  packets = traffic.next_packets(scenario.packets)
+fn expect_exact_records(recipe: Recipe) {
+  var traffic = Traffic.new(recipe, usual), records = List<Sent>()
+  packets = traffic.next_packets(recipe.packets)
   traffic.each_record(sent => records.push(sent))
-  expect Set.of(records.map(sent => sent.flow)).size == scenario.connections
-  expect Set.of(connections_by_bucket(scenario).flatten()).size == scenario.connections
-  expect records.sum(sent => sent.packets) == scenario.packets
+  expect Set.of(records.map(sent => sent.flow)).size == recipe.connections
+  expect Set.of(connections_by_bucket(recipe, usual.buckets).flatten()).size == recipe.connections
+  expect records.sum(sent => sent.packets) == recipe.packets
   for sent in records {
     own = packets.filter(packet => packet.flow() == sent.flow)
     expect own.map(packet => packet.sequence) == List.filled_by(sent.packets, i => i)
@@ -40,11 +42,11 @@ test "the record of each connection matches the packets that it sent" (
   extra_connections: u8,
 ) {
   connections = 1 + Int(extra_connections)
-  expect_exact_records(Scenario { traffic: pattern, packets: 100, connections, seed })
+  expect_exact_records(Recipe { traffic: pattern, packets: 100, connections, seed })
 }
 
 test "the record stays exact as its bytes are carried" {
-  expect_exact_records(Scenario { traffic: :elephant, packets: 40_000, connections: 2 })
+  expect_exact_records(Recipe { traffic: :elephant, packets: 40_000, connections: 2 })
 }
 
 type Many = Int where 1 <= it <= 1000
@@ -56,35 +58,36 @@ test "the traffic is the plain version's" (
   connections: Many,
   buckets: Many,
 ) {
-  scenario = Scenario { traffic, seed, packets, connections, buckets }
-  by_bucket = connections_by_bucket(scenario)
-  expect packets_of(scenario).map(packet => plain.Arrival.of(packet, by_bucket))
-    == plain.arrivals(scenario)
+  recipe = Recipe { traffic, seed, packets, connections }
+  scenario = Scenario { buckets }
+  by_bucket = connections_by_bucket(recipe, buckets)
+  expect packets_of(recipe, scenario).map(packet => plain.Arrival.of(packet, by_bucket))
+    == plain.arrivals(recipe, scenario)
 }
 
 test "a seed repeats its traffic, and another seed doesn't" {
-  scenario = Scenario { packets: 100, connections: 50 }
-  expect packets_of(scenario) == packets_of(scenario)
-  expect packets_of(scenario) != packets_of(Scenario { ..scenario, seed: 2 })
+  recipe = Recipe { packets: 100, connections: 50 }
+  expect packets_of(recipe) == packets_of(recipe)
+  expect packets_of(recipe) != packets_of(Recipe { ..recipe, seed: 2 })
 }
 
 test "even traffic overloads nobody" {
-  expect busiest_worker(packets_of(Scenario { traffic: :even, packets: 10_000 })).1 <= 36
+  expect busiest_worker(packets_of(Recipe { traffic: :even, packets: 10_000 })).1 <= 36
 }
 
 test "a hotspot overloads one worker, with many connections" {
-  packets = packets_of(Scenario { traffic: :hotspot, packets: 10_000 })
+  packets = packets_of(Recipe { traffic: :hotspot, packets: 10_000 })
   expect 70 <= busiest_worker(packets).1 <= 76
   expect packets.all(packet => packet.sequence < 2000)
 }
 
 test "an elephant is one connection with most of the packets" {
-  packets = packets_of(Scenario { traffic: :elephant, packets: 10_000 })
+  packets = packets_of(Recipe { traffic: :elephant, packets: 10_000 })
   expect packets.any(packet => packet.sequence > 5800)
 }
 
 test "shifting traffic overloads each worker at some time" {
-  phases = packets_of(Scenario { traffic: :shifting, packets: 10_000 })
+  phases = packets_of(Recipe { traffic: :shifting, packets: 10_000 })
     .chunks(1000)
     .map(phase => busiest_worker(phase))
 
@@ -93,14 +96,14 @@ test "shifting traffic overloads each worker at some time" {
 }
 
 test "the traffic is the plain version's when a phase has a whole block, however it's asked for" {
-  scenario = Scenario {
+  recipe = Recipe {
     traffic: each(Pattern.even, :hotspot),
     packets: block_size + 300,
     connections: 99,
   }
 
-  var traffic = Traffic.new(scenario)
-  packets = traffic.next_packets(7) + traffic.next_packets(scenario.packets - 7)
-  by_bucket = connections_by_bucket(scenario)
-  expect packets.map(packet => plain.Arrival.of(packet, by_bucket)) == plain.arrivals(scenario)
+  var traffic = Traffic.new(recipe, usual)
+  packets = traffic.next_packets(7) + traffic.next_packets(recipe.packets - 7)
+  by_bucket = connections_by_bucket(recipe, usual.buckets)
+  expect packets.map(packet => plain.Arrival.of(packet, by_bucket)) == plain.arrivals(recipe, usual)
 }
