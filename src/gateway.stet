@@ -16,11 +16,12 @@ import ./imbalance { Imbalance }
 import ./inbox { Inbox, Inboxes }
 import ./packet { Packet, WorkerId }
 import ./placement { Move, Placement, changes_in }
+import ./plan { Plan }
 import ./poller { Poller }
 import ./request { Request }
 import ./scenario { Positive, Scenario }
 import ./worker { Handover, Message, Worker }
-import ./workload { Source, Workload }
+import ./workload { Source }
 
 // How many packets the dispatcher takes in before it looks at the queues again. It's half of what a
 // queue holds, so that short queues still give quick handovers.
@@ -55,36 +56,24 @@ pub data Outcome {
 
 pub data ThreadRefused { worker: WorkerId }
 
-// Calls `on_move` as each move begins, and `on_leave` on a worker's thread as each batch leaves.
-// `bill` is given the workers once they've all finished.
-pub fn run(
-  workload: Workload,
-  scenario: Scenario,
+// What the threads leave behind. The workers are in the order of their numbers.
+pub type Ending {
   policy: Policy,
-  requests: [Request],
-  polls: Size,
-  on_move: concurrent fn(Move),
-  on_leave: concurrent fn(WorkerId, [Packet]),
-  bill: fn([Worker]) -> Bill,
-) -> Outcome {
-  ending = run_threads(workload, scenario, policy, requests, polls, on_move, on_leave)
-  Outcome { ..ending.outcome(policy), bill: bill(ending.workers) }
+  front: Box<Front>,
+  pub readonly workers: List<Worker>,
+  elapsed: Duration,
 }
 
-// What the threads leave behind. The workers are in the order of their numbers.
-type Ending { front: Box<Front>, workers: List<Worker>, elapsed: Duration }
-
-fn run_threads(
-  workload: Workload,
-  scenario: Scenario,
+// Calls `on_move` as each move begins, and `on_leave` on a worker's thread as each batch leaves.
+pub fn run(
+  plan: Plan,
   policy: Policy,
-  requests: [Request],
-  polls: Size,
-  on_move: concurrent fn(Move),
-  on_leave: concurrent fn(WorkerId, [Packet]),
+  on_move: concurrent fn(Move) = ignore_move,
+  on_leave: concurrent fn(WorkerId, [Packet]) = ignore_batch,
 ) -> Ending {
-  claim before Inbox.new(capacity) { capacity == scenario.queue }
+  claim before Inbox.new(capacity) { capacity == plan.scenario.queue }
 
+  scenario = plan.scenario
   with Inboxes = List.filled_by(scenario.workers, _ => Inbox.new(scenario.queue)),
       HandedBack = queue.Queue<Handover>.new(scenario.buckets),
       Finished = queue.Queue<Worker>.new(scenario.workers),
@@ -92,24 +81,28 @@ fn run_threads(
     // The result is boxed, because with_threads makes room for one for each possible thread.
     front = cores.with_threads(
       Threads,
-      () => Box.of(run_front(workload, scenario, policy, requests, polls, on_move)),
-      worker => run_worker(worker, polls, on_leave),
+      () => Box.of(run_front(plan, policy, on_move)),
+      worker => run_worker(worker, plan.polls, on_leave),
     )
 
     elapsed = Clock.monotonic() - front.value.started
     var workers = queue.drain<Worker>(Finished.handle)
     workers.sort_by(worker => worker.id)
-    Ending { front, workers, elapsed }
+    Ending { policy, front, workers, elapsed }
   }
 }
 
-fn Ending.outcome(self, policy: Policy) -> Outcome {
+pub fn ignore_move(_move: Move) {}
+pub fn ignore_batch(_worker: WorkerId, _batch: [Packet]) {}
+
+// Audits the run, and gathers its figures. The bill is left empty.
+pub fn Ending.outcome(self) -> Outcome {
   front = @front.value
   var handover_delays = Delays.new()
   for worker in @workers { handover_delays.add_all(worker.handover_delays) }
 
   Outcome {
-    policy,
+    policy: @policy,
     elapsed: @elapsed,
     imbalance: front.imbalance,
     held_count: front.dispatcher.held_count,
@@ -168,18 +161,13 @@ type Front {
     @agenda.made.count(each => each == move) <= @placement.accepted.count(each => each == move)
   }
 
-fn run_front(
-  workload: Workload,
-  scenario: Scenario,
-  policy: Policy,
-  requests: [Request],
-  polls: Size,
-  on_move: fn(Move),
-) -> Front {
+fn run_front(plan: Plan, policy: Policy, on_move: fn(Move)) -> Front {
+  spec total = plan.workload.packet_count()
+  spec window = plan.scenario.window
+
   // All of the workload's packets have been sent before any queue is closed.
   claim if succeeds {
-    result.dispatcher.arrived.size == workload.packet_count()
-      and result.dispatcher.has_delivered_all()
+    result.dispatcher.arrived.size == total and result.dispatcher.has_delivered_all()
   }
 
   claim before Front.run_window(_, _) { Inboxes.close never called }
@@ -187,7 +175,7 @@ fn run_front(
   claim never uses inbox.send except [Front.deliver]
 
   // At most one window's packets are ever held, even if all of those that are coming in are.
-  claim before take_in(count, _, dispatcher) { dispatcher.held_now() + count <= scenario.window }
+  claim before take_in(count, _, dispatcher) { dispatcher.held_now() + count <= window }
   claim never uses Dispatcher.accept except [take_in]
 
   // Rounds only begin with a window's measurement, and each has one set of moves.
@@ -197,27 +185,27 @@ fn run_front(
   }
 
   // The cooling-off period is the one that was asked for, and no round comes early to shorten it.
-  claim if succeeds { result.placement.cooldown == scenario.cooldown }
+  claim if succeeds { result.placement.cooldown == plan.scenario.cooldown }
   claim before Front.begin_moves(front, _, _, _) {
-    front.dispatcher.arrived.size == front.placement.round * scenario.window
+    front.dispatcher.arrived.size == front.placement.round * window
   }
 
   // Each request is either carried out once or dropped, and is only too late if no packets follow
   // its round's window.
   claim if succeeds {
     every request: Request {
-      requests.count(each => each == request)
+      plan.requests.count(each => each == request)
         == answers_to(request, result.agenda.made, result.agenda.dropped)
     }
   }
 
   claim if succeeds {
     every dropped in result.agenda.dropped {
-      (dropped.reason == :too_late)
-        == (dropped.request.round * scenario.window >= workload.packet_count())
+      (dropped.reason == :too_late) == (dropped.request.round * window >= total)
     }
   }
 
+  Plan { workload, scenario, requests, polls } = plan
   source = workload.start(scenario)
   bucket_sizes = source.bucket_sizes()
   for id in 0..scenario.workers {
@@ -242,8 +230,8 @@ fn run_front(
     invariant front.dispatcher.held_now() == 0 and remaining > 0
     invariant front.agenda.given == requests
       and front.agenda.has_judged_through(front.placement.round)
-    invariant front.dispatcher.arrived.size + remaining == workload.packet_count()
-    invariant front.dispatcher.arrived.size == front.placement.round * scenario.window
+    invariant front.dispatcher.arrived.size + remaining == total
+    invariant front.dispatcher.arrived.size == front.placement.round * window
 
     packet_count = min(remaining, scenario.window)
     front.run_window(packet_count)
@@ -254,10 +242,8 @@ fn run_front(
 
   // The rounds that were judged are just those that packets followed.
   spec last = front.placement.round
-  prove (last - 1) * scenario.window < workload.packet_count() <= last * scenario.window
-  prove every round: Int {
-    (round * scenario.window < workload.packet_count()) == (round < last)
-  }
+  prove (last - 1) * window < total <= last * window
+  prove every round: Int { (round * window < total) == (round < last) }
 
   front.agenda.close()
   for id in 0..scenario.workers { inbox.close(id) }

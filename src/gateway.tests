@@ -8,6 +8,7 @@ import ./packet { Connection }
 import ./plain
 import ./scenario { Pattern, Recipe }
 import ./subscribers { Blocks, default_block }
+import ./workload { Workload }
 
 const small = Scenario { buckets: 12, window: 10, cooldown: 0, work: 0 }
 const brief = Recipe { packets: 60, connections: 99 }
@@ -34,16 +35,20 @@ fn Sightings.so_far(self) -> Sightings { self }
 // Lets a test check that its run had what it's meant to try.
 data Counts { moves: Int, held: Int, holdable: Int, reasons: Set<Reason> }
 
-// A workload, and the packets that the plain version finds in it.
-data Sample { workload: Workload, arrived: List<plain.Arrival> }
+// A plan, and the packets that the plain version finds in it.
+data Sample { plan: Plan, arrived: List<plain.Arrival> }
+
+fn plan_of(recipe: Recipe, scenario: Scenario) -> Plan {
+  Plan { workload: Workload.make_up(recipe, scenario, keeps_addresses: true), scenario }
+}
 
 fn made_up(recipe: Recipe, scenario: Scenario) -> Sample {
-  workload = Workload.make_up(recipe, scenario, keeps_addresses: true)
-  Sample { workload, arrived: plain.arrivals(recipe, scenario) }
+  Sample { plan: plan_of(recipe, scenario), arrived: plain.arrivals(recipe, scenario) }
 }
 
 fn replayed(lines: [Line], scenario: Scenario) -> Sample {
-  Sample { workload: :replayed(capture_of(lines, scenario)), arrived: plain.replayed(lines) }
+  plan = Plan { workload: :replayed(capture_of(lines, scenario)), scenario }
+  Sample { plan, arrived: plain.replayed(lines) }
 }
 
 fn capture_of(lines: [Line], scenario: Scenario) -> Frozen<Capture> {
@@ -56,22 +61,22 @@ fn capture_of(lines: [Line], scenario: Scenario) -> Frozen<Capture> {
 // A worker sleeps for `stall` after each batch.
 fn expect_same_as_plain(
   sample: Sample,
-  scenario: Scenario,
   policy: Policy,
   polls: Size = 0,
   stall: Duration = 0s,
   requests: [Request] = [],
 ) -> Counts {
-  Sample { workload, arrived } = sample
-  connections = workload.connections_by_bucket()
-  (ending, seen) = run_witnessed(workload, scenario, policy, requests, polls, stall)
-  expected = plain.run(arrived, scenario, policy, requests)
+  plan = Plan { ..sample.plan, requests, polls }
+  arrived = sample.arrived
+  connections = plan.workload.connections_by_bucket()
+  (ending, seen) = run_witnessed(plan, policy, stall)
+  expected = plain.run(arrived, plan.scenario, policy, requests)
 
   expect_same_order(seen.left, arrived, connections)
-  expect usages(ending.workers, connections) == plain.usages(arrived, scenario.work)
-  expect workload.bill(ending.workers) == plain.bill(arrived)
+  expect usages(ending.workers, connections) == plain.usages(arrived, plan.scenario.work)
+  expect plan.workload.bill(ending.workers) == plain.bill(arrived)
 
-  outcome = ending.outcome(policy)
+  outcome = ending.outcome()
   expect seen.moved == expected.moves
   expect_same_outcome(outcome, expected)
   Counts {
@@ -82,21 +87,11 @@ fn expect_same_as_plain(
   }
 }
 
-fn run_witnessed(
-  workload: Workload,
-  scenario: Scenario,
-  policy: Policy,
-  requests: [Request],
-  polls: Size,
-  stall: Duration,
-) -> (Ending, Sightings) {
+fn run_witnessed(plan: Plan, policy: Policy, stall: Duration) -> (Ending, Sightings) {
   with Witness = Sightings {} {
-    ending = run_threads(
-      workload,
-      scenario,
+    ending = run(
+      plan,
       policy,
-      requests,
-      polls,
       move => Witness.see_move(move),
       (_, batch) => {
         Witness.see_packets(batch)
@@ -142,7 +137,7 @@ test "in any order of the threads, even with the smallest queues, a run matches 
   scenario = Scenario { ..small, batch: each(1, 4), queue: each(1, 8) }
   polls = each(0, 1)
   simulate(only: [], () => {
-    expect expect_same_as_plain(made_up(brief, scenario), scenario, :heaviest, polls).moves >= 4
+    expect expect_same_as_plain(made_up(brief, scenario), :heaviest, polls).moves >= 4
   })
 }
 
@@ -162,15 +157,14 @@ test "with any settings, a run matches the plain one" (
 ) {
   recipe = Recipe { traffic, seed, packets, connections }
   scenario = Scenario { window, buckets, batch, workers, queue: queue_size, cooldown, work }
-
-  _ = expect_same_as_plain(made_up(recipe, scenario), scenario, policy)
+  _ = expect_same_as_plain(made_up(recipe, scenario), policy)
 }
 
 test "states that come back in the middle of a window release their packets in order" {
   recipe = Recipe { ..brief, packets: 900 }
   scenario = Scenario { ..small, window: 300, batch: 16, queue: 2 }
   simulate(only: [], () => {
-    counts = expect_same_as_plain(made_up(recipe, scenario), scenario, :heaviest)
+    counts = expect_same_as_plain(made_up(recipe, scenario), :heaviest)
     expect counts.moves >= 2 and 0 < counts.held < counts.holdable
   })
 }
@@ -179,12 +173,8 @@ test "states that come back in the middle of a window release their packets in o
 test "however far behind the workers are, a move holds no more than one window's packets" {
   recipe = Recipe { ..brief, packets: 1200 }
   scenario = Scenario { ..small, window: 300, batch: 1, queue: 2000, moves: 1 }
-  counts = expect_same_as_plain(
-    made_up(recipe, scenario),
-    scenario,
-    each(Policy.heaviest, :best_fit),
-    stall: 1s,
-  )
+  counts =
+    expect_same_as_plain(made_up(recipe, scenario), each(Policy.heaviest, :best_fit), stall: 1s)
   expect counts.moves == 3 and counts.held > 0
 }
 
@@ -192,7 +182,7 @@ test "a state that's late for a whole window has all of its bucket's packets hel
   recipe = Recipe { ..brief, packets: 600 }
   scenario = Scenario { ..small, window: 300, batch: 4, queue: 50 }
   simulate(only: [], () => {
-    counts = expect_same_as_plain(made_up(recipe, scenario), scenario, :heaviest, stall: 1s)
+    counts = expect_same_as_plain(made_up(recipe, scenario), :heaviest, stall: 1s)
     expect counts.held == counts.holdable > 0
   })
 }
@@ -202,19 +192,19 @@ test "the payload work is done, and a checksum carries on after its bucket moves
   recipe = Recipe { ..brief, traffic: :even, connections: 8 }
   scenario = Scenario { ..small, batch: 4, work: each(1, 3) }
   simulate(only: [], () => {
-    expect expect_same_as_plain(made_up(recipe, scenario), scenario, :best_fit).moves >= 4
+    expect expect_same_as_plain(made_up(recipe, scenario), :best_fit).moves >= 4
   })
 }
 
 test "batches that take a worker several runs to read give the plain checksums too" {
   recipe = Recipe { ..brief, packets: 3000 }
   scenario = Scenario { ..small, window: 1000, workers: 2, batch: 600, work: 1 }
-  expect expect_same_as_plain(made_up(recipe, scenario), scenario, :heaviest).moves >= 2
+  expect expect_same_as_plain(made_up(recipe, scenario), :heaviest).moves >= 2
 }
 
 // The heap memory in all that the dispatcher and the workers still have when a run ends.
 fn memory_after(recipe: Recipe, scenario: Scenario, policy: Policy) -> Int {
-  ending = run_threads(:made_up(recipe, none), scenario, policy, [], 0, _ => {}, (_, _) => {})
+  ending = run(plan_of(recipe, scenario), policy)
   var copies = List<Ending>()
   sim.bytes_allocated(() => copies.push(ending))
 }
@@ -230,15 +220,20 @@ test "a run that's ten times as long keeps no more memory" {
 }
 
 test "a whole run's audit fails if a packet never reached its worker, or came out of order" {
-  var ending = run_threads(:made_up(brief, none), small, :heaviest, [], 0, _ => {}, (_, _) => {})
+  var ending = run(plan_of(brief, small), :heaviest)
   var lost = List<Packet>()
   ending.front.value.source.send(1, packets => lost.extend(packets))
-  expect ending.outcome(:heaviest).audit is Audit { out_of_order: 0, wrong_totals: 1, .. }
+  expect ending.outcome().audit is Audit { out_of_order: 0, wrong_totals: 1, .. }
 
   early = Packet.new(lost[0].flow(), u16(lost[0].size()), lost[0].sequence + 1)
   owner = ending.front.value.placement.owners[early.bucket()]
   _ = ending.workers[owner].handle(:packets([early]), Clock.monotonic(), _ => {})
-  expect ending.outcome(:heaviest).audit is Audit { out_of_order: 1, wrong_totals: 0, .. }
+  expect ending.outcome().audit is Audit { out_of_order: 1, wrong_totals: 0, .. }
+}
+
+// A worker sleeps for `stall` after each batch.
+fn run_slowly(plan: Plan, policy: Policy, stall: Duration) -> Outcome {
+  run(plan, policy, on_leave: (_, _) => { _ = tasks.sleep(stall) }).outcome()
 }
 
 // On the simulated clock, a packet takes its worker a second, and nothing else takes any time.
@@ -267,16 +262,7 @@ test "a run's handover delays and its duration are what the workers' backlogs ma
     move = model.rebalance(:heaviest, loads).first()
   }
 
-  outcome = run(
-    :made_up(recipe, none),
-    scenario,
-    :heaviest,
-    [],
-    0,
-    _ => {},
-    (_, _) => { _ = tasks.sleep(1s) },
-    _ => [],
-  )
+  outcome = run_slowly(plan_of(recipe, scenario), :heaviest, 1s)
   expect outcome.handover_delays == expected and expected.count() >= 3
   expect outcome.elapsed == busy_until.max()
 }
@@ -303,16 +289,7 @@ test "on a shared core, looking at the queues adds little to a run, whatever the
   recipe = Recipe { ..brief, traffic, packets: 200 * batch }
   scenario = Scenario { ..small, window: 100, batch, workers, queue: queue_size }
   [sleeping, looking] = [0, 30].map(polls => with Clock = OneCore {} {
-    run(
-      :made_up(recipe, none),
-      scenario,
-      policy,
-      [],
-      polls,
-      _ => {},
-      (_, _) => { _ = tasks.sleep(1ms) },
-      _ => [],
-    ).elapsed
+    run_slowly(Plan { ..plan_of(recipe, scenario), polls }, policy, 1ms).elapsed
   }) else panic("there are two runs")
 
   // Each thread has to look in vain once to find out, and 30 looks take it 2 ms.
@@ -323,7 +300,7 @@ test "in any order of the threads, a replay matches the plain one as its buckets
   scenario = Scenario { ..small, batch: each(1, 4), queue: 1 }
   lines = plain.random_lines(1, 60)
   simulate(only: [], () => {
-    expect expect_same_as_plain(replayed(lines, scenario), scenario, :heaviest).moves >= 4
+    expect expect_same_as_plain(replayed(lines, scenario), :heaviest).moves >= 4
   })
 }
 
@@ -337,7 +314,7 @@ test "with any capture and settings, a replay matches the plain one" (
   workers: FewWorkers,
 ) {
   scenario = Scenario { ..small, window, buckets, batch, workers }
-  _ = expect_same_as_plain(replayed(plain.random_lines(seed, packets), scenario), scenario, policy)
+  _ = expect_same_as_plain(replayed(plain.random_lines(seed, packets), scenario), policy)
 }
 
 test "a replay's payloads are read, and a window may have many chunks" {
@@ -345,22 +322,18 @@ test "a replay's payloads are read, and a window may have many chunks" {
     (Scenario { ..small, work: 1 }, 40),
     (Scenario { ..small, window: 700 }, 1500),
   ] {
-    _ = expect_same_as_plain(
-      replayed(plain.random_lines(1, packets), scenario),
-      scenario,
-      :best_fit,
-    )
+    _ = expect_same_as_plain(replayed(plain.random_lines(1, packets), scenario), :best_fit)
   }
 }
 
 test "a replay's audit goes by the capture" {
   capture = capture_of(plain.random_lines(1, 30), small)
-  var ending = run_threads(:replayed(capture), small, :heaviest, [], 0, _ => {}, (_, _) => {})
+  var ending = run(Plan { workload: :replayed(capture), scenario: small }, :heaviest)
   sent = capture.records.value_at(0)
   extra = Packet.new(sent.flow, 20, sent.packets)
   owner = ending.front.value.placement.owners[extra.bucket()]
   _ = ending.workers[owner].handle(:packets([extra]), Clock.monotonic(), _ => {})
-  expect ending.outcome(:heaviest).audit is Audit { out_of_order: 0, wrong_totals: 1, .. }
+  expect ending.outcome().audit is Audit { out_of_order: 0, wrong_totals: 1, .. }
 }
 
 test "in any order of the threads, requested moves match the plain ones" {
@@ -368,7 +341,7 @@ test "in any order of the threads, requested moves match the plain ones" {
   policy = each(Policy.fixed, :heaviest)
   requests = plain.random_requests(1, 80, brief.packets, scenario)
   simulate(only: [], () => {
-    counts = expect_same_as_plain(made_up(brief, scenario), scenario, policy, requests: requests)
+    counts = expect_same_as_plain(made_up(brief, scenario), policy, requests: requests)
     expect counts.moves >= 4 and counts.reasons == Set.of(Reason.all)
   })
 }
@@ -392,5 +365,5 @@ test "with any requests, made-up and replayed traffic match the plain one" (
   }
 
   requests = plain.random_requests(seed, request_count, packets, scenario)
-  _ = expect_same_as_plain(sample, scenario, policy, requests: requests)
+  _ = expect_same_as_plain(sample, policy, requests: requests)
 }

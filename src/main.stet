@@ -10,6 +10,7 @@ import ./balancer { Policy }
 import ./capture { read_capture }
 import ./gateway { Outcome }
 import ./input { read_unchanged }
+import ./plan { Plan }
 import ./report { dropped_line, each_usage_line, report }
 import ./request { Request }
 import ./scenario { Recipe, Scenario }
@@ -84,20 +85,23 @@ fn load_workload(options: Options) -> Workload {
   :replayed(Frozen.of(capture))
 }
 
-fn run(options: Options, workload: Workload, policy: Policy) -> Outcome {
-  with Trace = Printer {} {
+fn run(plan: Plan, policy: Policy, options: Options) -> Outcome {
+  ending = with Trace = Printer {} {
     gateway.run(
-      workload,
-      options.scenario,
+      plan,
       policy,
-      options.requests,
-      gateway.polls_for(options.scenario, cores.count()),
       move => if options.trace { Trace.print(move_line(policy, move)) },
       (worker, batch) => if options.trace {
-        Trace.print(leave_lines(policy, worker, batch, workload.connections_by_bucket()))
+        Trace.print(leave_lines(policy, worker, batch, plan.workload.connections_by_bucket()))
       },
-      workers => if options.usage { workload.bill(workers) } else { [] },
     )
+  }
+
+  outcome = ending.outcome()
+  if options.usage {
+    Outcome { ..outcome, bill: plan.workload.bill(ending.workers) }
+  } else {
+    outcome
   }
 }
 
@@ -149,10 +153,12 @@ fn main() -> u8 {
 
   options = read_options() catch e { return cli.report(e) }
   workload = load_workload(options) catch e { return io.report(2, "flowmove: {e}") }
+  polls = gateway.polls_for(options.scenario, cores.count())
+  plan = Plan { workload, scenario: options.scenario, requests: options.requests, polls }
   var outcomes = List<Outcome>(), are_drops_reported = true
   for policy in Policy.all {
     if not options.policies.is_empty() and not options.policies.has(policy) { continue }
-    outcome = run(options, workload, policy) catch e {
+    outcome = run(plan, policy, options) catch e {
       return io.report(3, "flowmove: the system refused a thread for worker {e.worker}")
     }
 
@@ -163,7 +169,7 @@ fn main() -> u8 {
   if options.usage {
     print_usage(outcomes)
   } else {
-    Console.print(report(workload, options.scenario, outcomes).trim_end())
+    Console.print(report(plan, outcomes).trim_end())
   }
 
   if not outcomes.all(outcome => outcome.audit.is_clean()) { return 1 }

@@ -6,20 +6,19 @@ import ./audit { Audit }
 import ./balancer { Policy }
 import ./delays { Delays }
 import ./gateway { Outcome }
-import ./scenario { Scenario }
-import ./workload { Workload }
+import ./plan { Plan }
 
 // With more workers than this, a row only has room for the range of their shares.
 const max_listed_workers = 8
 
 const bars = ['▁', '▂', '▃', '▄', '▅', '▆', '▇', '█']
 
-pub fn report(workload: Workload, scenario: Scenario, outcomes: [Outcome]) -> Text {
-  parts = [heading(workload, scenario), comparison(outcomes), timelines(outcomes), audits(outcomes)]
-  parts.join("\n")
+pub fn report(plan: Plan, outcomes: [Outcome]) -> Text {
+  [heading(plan), comparison(outcomes), timelines(outcomes), audits(outcomes)].join("\n")
 }
 
-fn heading(workload: Workload, scenario: Scenario) -> Text {
+fn heading(plan: Plan) -> Text {
+  Plan { workload, scenario, .. } = plan
   "{counted(workload.packet_count(), "packet")} of {workload.title()} traffic: "
     + "{counted(workload.connection_count(), "connection")}, "
     + "{counted(scenario.buckets, "bucket")}, {counted(scenario.workers, "worker")}\n"

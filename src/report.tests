@@ -1,5 +1,5 @@
 import ./imbalance { Imbalance }
-import ./scenario { Recipe }
+import ./scenario { Recipe, Scenario }
 
 fn imbalance_of(windows: [[Int; 2]]) -> Imbalance {
   var imbalance = Imbalance.new(2, windows.size)
@@ -34,8 +34,9 @@ test "the whole report" {
     audit: Audit { packets: 5000, bytes: 299_999, out_of_order: 2, wrong_totals: 1 },
   }
 
-  workload = Workload.made_up(Recipe { packets: 5000, connections: 1 }, none)
-  expect report(workload, Scenario { workers: 2 }, [fixed, best_fit]) == """
+  recipe = Recipe { packets: 5000, connections: 1 }
+  plan = Plan { workload: :made_up(recipe, none), scenario: Scenario { workers: 2 } }
+  expect report(plan, [fixed, best_fit]) == """
     5,000 packets of shifting traffic: 1 connection, 256 buckets, 2 workers
 
                                 packets  handover                        million  % of bytes
