@@ -11,6 +11,7 @@ import ./capture { read_capture }
 import ./gateway { Outcome }
 import ./input { read_unchanged }
 import ./plan { Plan }
+import ./poller { polls_for }
 import ./report { dropped_line, each_usage_line, report }
 import ./request { Request }
 import ./scenario { Recipe, Scenario }
@@ -153,7 +154,7 @@ fn main() -> u8 {
 
   options = read_options() catch e { return cli.report(e) }
   workload = load_workload(options) catch e { return io.report(2, "flowmove: {e}") }
-  polls = gateway.polls_for(options.scenario, cores.count())
+  polls = polls_for(options.scenario.workers, cores.count())
   plan = Plan { workload, scenario: options.scenario, requests: options.requests, polls }
   var outcomes = List<Outcome>(), are_drops_reported = true
   for policy in Policy.all {
