@@ -10,71 +10,12 @@ import ./balancer { Policy }
 import ./capture { read_capture }
 import ./gateway { Outcome }
 import ./input { read_unchanged }
+import ./options { Options, read_options }
 import ./plan { Plan }
 import ./poller { polls_for }
 import ./report { dropped_line, each_usage_line, report }
-import ./request { Request }
-import ./scenario { Recipe, Scenario }
-import ./subscribers { Block, Blocks, default_block }
 import ./trace { Printer, Trace, leave_lines, move_line }
 import ./workload { Workload }
-
-// Spreads traffic over worker threads, and compares policies for moving it between them.
-data Options {
-  policies: List<Policy>,  // a policy to run; without any, all are compared
-  recipe: Recipe,
-  scenario: Scenario,
-  requests: List<Request>,   // a move to make in that round, if it helps and isn't too soon
-  replay: cli.FileOrDash?,   // a capture to take the packets from
-  subscribers: List<Block>,  // a block of a capture's subscribers, in place of 100.64.0.0/10
-  trace: Bool,               // print each move, and each packet as it leaves
-  usage: Bool,               // print each subscriber's usage in place of the report
-} where subscribers.is_empty() or replay is not none, "--subscribers needs --replay"
-
-Options is cli.Cli {
-  policies as "--policy NAME",
-  requests as "--reassign ROUND:BUCKET:WORKER",
-  subscribers as "--subscribers BLOCK"
-}
-
-const made_up_options: List<Text> = ["--traffic", "--packets", "--connections", "--seed"]
-
-fn read_options() -> Options {
-  options = cli.read<Options>("flowmove")
-  for request in options.requests { check_request(request, options.scenario) }
-  if options.replay is none { return options }
-
-  // Only the arguments show whether an option was repeated, or given its default value. One that
-  // looks like an option is one, since cli refuses it as a separate value.
-  var replay_count = 0
-  for argument in Env.args() {
-    (name, _) = argument.cut('=')
-    if name == "--replay" { replay_count += 1 }
-    if made_up_options.has(name) {
-      fail cli.invalid("flowmove", "--replay can't be used with {name}")
-    }
-  }
-
-  if replay_count > 1 {
-    fail cli.invalid("flowmove", "--replay can only be given once")
-  }
-
-  options
-}
-
-fn check_request(request: Request, scenario: Scenario) {
-  if request.bucket >= scenario.buckets {
-    fail cli.invalid("flowmove", "--reassign {request}: the last bucket is {scenario.buckets - 1}")
-  }
-
-  if request.to >= scenario.workers {
-    fail cli.invalid("flowmove", "--reassign {request}: the last worker is {scenario.workers - 1}")
-  }
-}
-
-fn Options.blocks(self) -> Blocks {
-  if @subscribers.is_empty() { Blocks.new([default_block]) } else { Blocks.new(@subscribers) }
-}
 
 fn load_workload(options: Options) -> Workload {
   Options { recipe, scenario, .. } = options
@@ -157,8 +98,7 @@ fn main() -> u8 {
   polls = polls_for(options.scenario.workers, cores.count())
   plan = Plan { workload, scenario: options.scenario, requests: options.requests, polls }
   var outcomes = List<Outcome>(), are_drops_reported = true
-  for policy in Policy.all {
-    if not options.policies.is_empty() and not options.policies.has(policy) { continue }
+  for policy in options.chosen_policies() {
     outcome = run(plan, policy, options) catch e {
       return io.report(3, "flowmove: the system refused a thread for worker {e.worker}")
     }
