@@ -24,13 +24,35 @@ pub const max_run = 256
 // A position in a run, of a packet or a chain. `max_run` stands for no packet.
 type Link = u16 where it <= max_run
 
-const table_size = 2048
+// The table has eight entries for each packet of a run, so that few flows collide.
+const table_bits = 11
+const table_size = 1 << table_bits
+
+// A chain's entry in the table. From the lowest bit up, it has the flow, the position of the first
+// packet and the length, so one load or store covers them all. A free entry is 0.
+type Entry = u64
+
+const first_bits = 12
+const length_shift = flow_bits + first_bits
+
+fn flow_in(entry: Entry) -> Flow { entry % (1 << flow_bits) }
+fn length_in(entry: Entry) -> u64 { entry >> length_shift }
+
+// The position is stored with `max_run` added, so that a free entry has no packet.
+fn first_in(entry: Entry) -> Link { u16(((entry >> flow_bits) % (1 << first_bits)) ^ max_run) }
+
+// Returns the entry with one more packet at the front of its chain.
+inline fn prepended(entry: Entry, flow: Flow, position: Int) -> Entry {
+  ((length_in(entry) + 1) << length_shift) | (u64(position + max_run) << flow_bits) | flow
+}
+
+// Where the search for a flow's entry begins. A product's top bits are the best mixed.
+fn home_of(flow: Flow) -> u64 { (flow *% 0x9e37_79b9_7f4a_7c15) >> (64 - table_bits) }
 
 // It only holds scratch space, and remembers nothing between runs.
 pub type Reader {
-  // Finds a connection's chain, by open addressing. An entry has its flow, and above that, 12 bits
-  // each for its first packet and its length. A free one is 0.
-  table: [u64; table_size] = [0; table_size],
+  // Finds a connection's chain, by open addressing.
+  table: [Entry; table_size] = [0; table_size],
 
   // These have an item for each chain, and one to spare.
   entries: [u16; max_run + 1] = [0; max_run + 1],
@@ -58,24 +80,36 @@ pub fn Reader.read(
   require 1 <= run.size <= max_run, passes > 0
 
   count = @link(run, prefetch)
+  (longest, length) = @list_chains(count, checksum_of)
+
+  // The longest chain sets the pace, so it begins first, and has no more company than it needs.
+  @firsts.swap(0, longest)
+  @seeds.swap(0, longest)
+  @read_chains(run, passes, min(min(count, max_lanes), lanes_needed(run.size, length)))
+}
+
+// How many lanes can read a whole run in the time that its longest chain takes. Lengths count
+// packets, but time goes by their sizes, so this allows an eighth more for the difference. That's a
+// rough margin, and it only affects speed.
+fn lanes_needed(run_size: Int, longest_length: Int) -> Int {
+  (run_size * 9 / 8).ceil_div(longest_length)
+}
+
+// Moves the chains out of the table, which leaves it free for the next run. Returns the position of
+// the longest, and its length.
+inline fn Reader.list_chains(edit self, count: Int, checksum_of: fn(Flow) -> u64) -> (Int, Int) {
+  // A chain's position is packed below its length, so that `max` keeps both without a branch.
   var longest = 0
   for i in 0..count {
     entry = replace(edit @table[@entries[i]], 0)
     @firsts[i] = first_in(entry)
-    @seeds[i] = checksum_of(entry % (1 << flow_bits))
-    longest = max(longest, Int(entry >> 52) * max_run + i)
+    @seeds[i] = checksum_of(flow_in(entry))
+    longest = max(longest, Int(length_in(entry)) * max_run + i)
   }
 
-  // The longest chain sets the pace, so it begins first, and has no more company than it needs.
-  @firsts.swap(0, longest % max_run)
-  @seeds.swap(0, longest % max_run)
   @firsts[count] = max_run
-  needed_lanes = (run.size * 9 / 8).ceil_div(longest / max_run)
-  @read_chains(run, passes, min(min(count, max_lanes), needed_lanes))
+  (longest % max_run, longest / max_run)
 }
-
-// The position is stored with `max_run` added, so that a free entry has no packet.
-fn first_in(entry: u64) -> Link { u16(((entry >> flow_bits) & 0xfff) ^ max_run) }
 
 // Links each packet to its connection's next, and returns the number of chains.
 fn Reader.link(edit self, run: [Packet], prefetch: fn(Flow)) -> Int {
@@ -85,16 +119,16 @@ fn Reader.link(edit self, run: [Packet], prefetch: fn(Flow)) -> Int {
   for i, packet in reverse run {
     flow = packet.flow()
     prefetch(flow)
-    var at = (flow *% 0x9e37_79b9_7f4a_7c15) >> 53
+    var at = home_of(flow)
     var entry = @table[at]
 
     // One branch tests that the entry is neither free nor this flow's, since either is likely.
-    while min(entry, (entry ^ flow) % (1 << flow_bits)) != 0 {
+    while min(entry, flow_in(entry ^ flow)) != 0 {
       at = (at + 1) % table_size
       entry = @table[at]
     }
 
-    @table[at] = (((entry >> 52) + 1) << 52) | (u64(i + max_run) << flow_bits) | flow
+    @table[at] = prepended(entry, flow, i)
     @next[i] = first_in(entry)
     @entries[count] = u16(at)
     count += Int(entry == 0)
@@ -103,12 +137,27 @@ fn Reader.link(edit self, run: [Packet], prefetch: fn(Flow)) -> Int {
   count
 }
 
+// Says when a lane's pass ends, and which lane it is, so that the least of several gives both. It's
+// the time in bytes, which is a whole number of words, and so leaves its low bits for the lane.
+type End = Int
+
+const word_shift = 3
+const word_size = 1 << word_shift
+
+inline fn end_of_pass(now: u32, packet: Packet, lane: LaneNumber) -> End {
+  padded_size = (packet.size() + word_size - 1) & ~(word_size - 1)
+  Int(now) * word_size + padded_size + lane
+}
+
+inline fn time_of(end: End) -> Int { end >> word_shift }
+
+// This needs `max_lanes` to be a power of two, and no more than `word_size`.
+inline fn lane_of(end: End) -> LaneNumber { end & (max_lanes - 1) }
+
 // Time is counted in words.
 type Lanes {
   checksums: [u64; max_lanes] = [0; max_lanes],
-
-  // When each lane's pass ends, times 8, plus its number. So the least says both when and which.
-  ends: [Int; max_lanes] = [0; max_lanes],
+  ends: [End; max_lanes] = [0; max_lanes],
   packets: [Link; max_lanes] = [0; max_lanes],
 
   // Added to the time, modulo 256, this is the lane's position in the payload.
@@ -154,15 +203,15 @@ inline fn Reader.read_lanes(
       soonest = min(soonest, min(lanes.ends[2], lanes.ends[width - 1]))
     }
 
-    while (soonest >> 3) - now > max_stretch {
+    while time_of(soonest) - now > max_stretch {
       lanes.mix_words(width, u8.wrap(now), max_stretch)
       now += max_stretch
     }
 
-    lanes.mix_words(width, u8.wrap(now), u8((soonest >> 3) - now))
-    now = u32(soonest >> 3)
+    lanes.mix_words(width, u8.wrap(now), u8(time_of(soonest) - now))
+    now = u32(time_of(soonest))
 
-    k = soonest & 3
+    k = lane_of(soonest)
     done = lanes.packets[k]
     if lanes.passes_left[k] > 0 {
       lanes.passes_left[k] -= 1
@@ -201,7 +250,7 @@ inline fn Lanes.begin(
 }
 
 inline fn Lanes.begin_pass(edit self, k: LaneNumber, now: u32, packet: Packet) {
-  @ends[k] = Int(now) * 8 + ((packet.size() + 7) & ~7) + k
+  @ends[k] = end_of_pass(now, packet, k)
   @offsets[k] = 0 -% u8.wrap(now)
 }
 
