@@ -32,12 +32,6 @@ type Extra {
 // There's a state in each slot.
 pub type Bucket { states: List<State>, extras: Box<Map<Slot, Extra>>? = none }
 
-// The bytes that are on record, for all of the bucket's connections together.
-pub spec fn Bucket.bytes(self) -> Int {
-  @states.sum(state => state.bytes)
-    + (if @extras is some(extras) { extras.value.values().sum(extra => extra.bytes) } else { 0 })
-}
-
 // What's on record for one connection, in counters that have no limit.
 pub spec data Totals { packets: Int, bytes: Int, next_sequence: Int, out_of_order: Int }
 
@@ -112,8 +106,6 @@ fn next_sequence(state: State, extra: Extra) -> Int {
 
 // `update` is given the connection's checksum, and returns what it is after this packet.
 pub inline fn Bucket.record(edit self, packet: Packet, update: fn(u64) -> u64) {
-  claim @bytes() == (old self).bytes() + packet.size()
-
   // The packet is counted for its own connection, and no other's totals or checksum change.
   claim @totals(packet.slot()) == (old self).totals(packet.slot()).after(packet)
   claim every slot: Slot {
@@ -123,6 +115,11 @@ pub inline fn Bucket.record(edit self, packet: Packet, update: fn(u64) -> u64) {
   claim @size() == (old self).size()
   claim every slot, state in @states {
     slot == packet.slot() or state.checksum == (old @states)[slot].checksum
+  }
+
+  // Nor is anything put on record for a slot that has no connection, where no total would show it.
+  claim every slot: Slot {
+    slot < @states.size or @extras?.value.get(slot) == (old @extras)?.value.get(slot)
   }
 
   edit state = @states[packet.slot()]

@@ -99,6 +99,12 @@ fn main() -> u8 {
   plan = Plan { workload, scenario: options.scenario, requests: options.requests, polls }
   var outcomes = List<Outcome>(), are_drops_reported = true
   for policy in options.chosen_policies() {
+    // The outcomes so far are clean just if every run's audit was.
+    invariant (every kept in outcomes { kept.audit.is_clean() })
+      == every run(_, _, _) returned ran { ran.audit.is_clean() }
+
+    invariant are_drops_reported == not print_dropped returned false
+
     outcome = run(plan, policy, options) catch e {
       return io.report(3, "flowmove: the system refused a thread for worker {e.worker}")
     }

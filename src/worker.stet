@@ -55,19 +55,14 @@ pub fn Worker.handle(
   now: MonotonicTime,
   leave: fn(take List<Packet>),
 ) -> Handover? {
-  // No byte is lost or counted twice: all that come in are on record here, or in the state that
-  // goes out.
-  claim bytes_on_record(@buckets) + (if result is some(out) { out.state.bytes() } else { 0 })
-    == bytes_on_record(old @buckets) + bytes_in(old message)
-
   // A batch is counted and then passed on, once and as it came. Nothing else is passed on.
   claim pass_on.calls.size == (if old message is :packets(_) { 1 } else { 0 })
   claim before pass_on(batch, _) {
     old message is :packets(sent) and batch == sent and Worker.forward returned _
   }
 
-  // Each connection's totals go on by its own packets. A marker or a state changes one bucket
-  // alone.
+  // No byte is lost or counted twice. Each connection's totals go on by its own packets, and a
+  // marker or a state moves one whole bucket and changes no other.
   claim match old message {
     :packets(batch) => result is none
       and are_counted(batch, old @buckets, @buckets)
@@ -120,22 +115,7 @@ spec fn totals_of(buckets: [Bucket?], flow: Flow) -> Totals {
   }
 }
 
-spec fn bytes_on_record(buckets: [Bucket?]) -> Int {
-  buckets.sum(entry => if entry is some(bucket) { bucket.bytes() } else { 0 })
-}
-
-spec fn bytes_in(message: Message) -> Int {
-  match message {
-    :packets(batch) => batch.sum(packet => packet.size())
-    :release(_) => 0
-    :adopt(handover) => handover.state.bytes()
-  }
-}
-
 fn Worker.forward(edit self, batch: [Packet]) {
-  claim bytes_on_record(@buckets)
-    == bytes_on_record(old @buckets) + batch.sum(packet => packet.size())
-
   claim are_counted(batch, old @buckets, @buckets)
   claim @bytes == old @bytes + batch.sum(packet => packet.size())
 
@@ -154,7 +134,6 @@ fn Worker.forward(edit self, batch: [Packet]) {
 
 // Records packets without reading their payloads, and returns their bytes.
 simd fn count(run: [Packet], edit buckets: [Bucket?]) -> Int {
-  claim bytes_on_record(buckets) == bytes_on_record(old buckets) + run.sum(packet => packet.size())
   claim are_counted(run, old buckets, buckets) and result == run.sum(packet => packet.size())
 
   // The packets are still in the dispatcher's cache, and few states are in any.
@@ -172,7 +151,6 @@ simd fn count(run: [Packet], edit buckets: [Bucket?]) -> Int {
 }
 
 fn read_and_count(run: [Packet], passes: u8, edit reader: Reader, edit buckets: [Bucket?]) -> Int {
-  claim bytes_on_record(buckets) == bytes_on_record(old buckets) + run.sum(packet => packet.size())
   claim are_counted(run, old buckets, buckets) and result == run.sum(packet => packet.size())
 
   reader.read(run, passes, flow => prefetch(buckets, flow), flow => checksum_of(buckets, flow))
