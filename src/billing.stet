@@ -91,7 +91,7 @@ fn charge_bucket(
 
 // If either end is in a block, the subscriber's end is, so the server's needn't be looked at.
 fn account_of(connection: Connection, blocks: Blocks) -> Account {
-  address = connection.subscriber().address
+  address = connection.subscriber.address
   if is_subscriber(address, blocks) { :subscriber(address) } else { :other }
 }
 

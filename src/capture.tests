@@ -22,10 +22,10 @@ test "both directions are one connection, in the bucket of its subscriber's and 
   ]
 
   expect capture.connections_by_bucket[195] == [
-    Connection.new(
-      Endpoint { address: 0x6440_0009, port: 0 },
-      Endpoint { address: 0x0909_0909, port: 53 },
-    ),
+    Connection {
+      subscriber: Endpoint { address: 0x6440_0009, port: 0 },
+      server: Endpoint { address: 0x0909_0909, port: 53 },
+    },
   ]
 }
 

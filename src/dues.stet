@@ -10,9 +10,9 @@ pub spec fn charged(charges: Map<Account, Charge>, account: Account) -> Int {
 }
 
 spec fn is_charged_to(account: Account, connection: Connection, blocks: Blocks) -> Bool {
-  is_in_block = any block in blocks.given { block.has(connection.subscriber().address) }
+  is_in_block = any block in blocks.given { block.has(connection.subscriber.address) }
   match account {
-    :subscriber(address) => is_in_block and address == connection.subscriber().address
+    :subscriber(address) => is_in_block and address == connection.subscriber.address
     :other => not is_in_block
   }
 }

@@ -11,33 +11,7 @@ pub const max_packet_size = 65_535
 
 pub type PacketSize = u16 where min_packet_size <= it <= max_packet_size
 
-// A connection's two ends. There can be millions, so it's kept to 12 bytes, where two Endpoints
-// would be padded to 16.
-pub type Connection {
-  subscriber_address: u32,
-  server_address: u32,
-  subscriber_port: u16,
-  server_port: u16,
-}
-
-pub fn Connection.new(subscriber: Endpoint, server: Endpoint) -> Connection {
-  claim result.subscriber() == subscriber and result.server() == server
-
-  Connection {
-    subscriber_address: subscriber.address,
-    server_address: server.address,
-    subscriber_port: subscriber.port,
-    server_port: server.port,
-  }
-}
-
-pub fn Connection.subscriber(self) -> Endpoint {
-  Endpoint { address: @subscriber_address, port: @subscriber_port }
-}
-
-pub fn Connection.server(self) -> Endpoint {
-  Endpoint { address: @server_address, port: @server_port }
-}
+pub data Connection { subscriber: Endpoint, server: Endpoint }
 
 // A connection's position among those in its bucket.
 pub type Slot = Int where 0 <= it < 1 << 24
@@ -81,8 +55,8 @@ pub fn Connection.bucket(self, bucket_count: BucketCount) -> BucketId {
 
 // Connections often differ in only a few bits, so this multiplies twice to spread those around.
 pub fn Connection.hash(self) -> u32 {
-  addresses = (u64(@subscriber_address) << 32) | u64(@server_address)
-  ports = (u64(@subscriber_port) << 16) | u64(@server_port)
+  addresses = (u64(@subscriber.address) << 32) | u64(@server.address)
+  ports = (u64(@subscriber.port) << 16) | u64(@server.port)
   mixed = (addresses *% 0x9e37_79b9_7f4a_7c15).rotate_left(32) ^ ports
   u32((mixed *% 0xbf58_476d_1ce4_e5b9) >> 32)
 }

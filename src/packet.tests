@@ -6,11 +6,19 @@ fn expect_even_spread(connection: fn(Int) -> Connection) {
 }
 
 test "connections that differ in just one field spread over the buckets" {
-  base = Connection.new(Endpoint { address: 1, port: 3 }, Endpoint { address: 2, port: 4 })
-  expect_even_spread(i => Connection { ..base, subscriber_address: u32(i) })
-  expect_even_spread(i => Connection { ..base, server_address: u32(i) })
-  expect_even_spread(i => Connection { ..base, subscriber_port: u16(i) })
-  expect_even_spread(i => Connection { ..base, server_port: u16(i) })
+  (subscriber, server) = (Endpoint { address: 1, port: 3 }, Endpoint { address: 2, port: 4 })
+  expect_even_spread(i => Connection {
+    subscriber: Endpoint { ..subscriber, address: u32(i) },
+    server,
+  })
+
+  expect_even_spread(i => Connection { subscriber, server: Endpoint { ..server, address: u32(i) } })
+  expect_even_spread(i => Connection {
+    subscriber: Endpoint { ..subscriber, port: u16(i) },
+    server,
+  })
+
+  expect_even_spread(i => Connection { subscriber, server: Endpoint { ..server, port: u16(i) } })
 }
 
 test first_owner {

@@ -1,5 +1,5 @@
 // The plain versions that the fast code is compared with. They share no code with it, apart from
-// building and hashing a Connection, so keep them slow and obvious.
+// the hash, so keep them slow and obvious.
 import random
 import ./address { Endpoint }
 import ./agenda { Dropped, Reason }
@@ -22,13 +22,10 @@ pub fn Arrival.of(packet: Packet, connections_by_bucket: [List<Connection>]) -> 
 // Returns all of the recipe's packets, in the order that they arrive.
 pub fn arrivals(recipe: Recipe, scenario: Scenario) -> List<Arrival> {
   var rng = random.new(recipe.seed)
-  connections = List.filled_by(
-    recipe.connections,
-    i => Connection.new(
-      Endpoint { address: u32(0x6440_0000 + i / 4), port: u16(49_152 + i % 4) },
-      Endpoint { address: u32(0xc612_0000 + rng.below(1 << 17)), port: 443 },
-    ),
-  )
+  connections = List.filled_by(recipe.connections, i => Connection {
+    subscriber: Endpoint { address: u32(0x6440_0000 + i / 4), port: u16(49_152 + i % 4) },
+    server: Endpoint { address: u32(0xc612_0000 + rng.below(1 << 17)), port: 443 },
+  })
 
   var arrived = List<Arrival>(), busy = List<Connection>(), sent = Map<Connection, Int>()
   for i in 0..recipe.packets {
@@ -100,7 +97,7 @@ pub fn replayed(lines: [Line]) -> List<Arrival> {
       end => (not is_in_default_block(end.address), end.address, end.port)
     )
 
-    connection = Connection.new(ends[0], ends[1])
+    connection = Connection { subscriber: ends[0], server: ends[1] }
     sent.increment(connection)
     Arrival { connection, size: line.size, sequence: sent[connection] - 1 }
   })
@@ -136,16 +133,16 @@ pub fn usages(arrived: [Arrival], passes: Int) -> Map<Connection, Usage> {
 // What each subscriber of the default block should be charged for these packets.
 pub fn bill(arrived: [Arrival]) -> Bill {
   var lines: Bill = []
-  addresses = Set.of(arrived.map(packet => packet.connection.subscriber().address))
+  addresses = Set.of(arrived.map(packet => packet.connection.subscriber.address))
   for address in addresses.keys().sorted() {
     if not is_in_default_block(address) { continue }
-    own = arrived.filter(packet => packet.connection.subscriber().address == address)
+    own = arrived.filter(packet => packet.connection.subscriber.address == address)
     lines.push((Account.subscriber(address), charge_for(own)))
   }
 
   others = arrived.filter(
-    packet => not is_in_default_block(packet.connection.subscriber().address)
-      and not is_in_default_block(packet.connection.server().address)
+    packet => not is_in_default_block(packet.connection.subscriber.address)
+      and not is_in_default_block(packet.connection.server.address)
   )
   if not others.is_empty() { lines.push((Account.other, charge_for(others))) }
   lines

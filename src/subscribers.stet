@@ -93,8 +93,8 @@ pub fn is_subscriber(address: u32, blocks: Blocks) -> Bool {
 
 // The subscriber's end is the one that's in a block. If both or neither are, it's the lower.
 pub fn connection_between(one: Endpoint, other: Endpoint, blocks: Blocks) -> Connection {
-  spec own = result.subscriber()
-  spec far = result.server()
+  spec own = result.subscriber
+  spec far = result.server
   claim (own, far) == (one, other) or (own, far) == (other, one)
   claim if is_subscriber(own.address, blocks) == is_subscriber(far.address, blocks) {
     own.address < far.address or (own.address == far.address and own.port <= far.port)
@@ -104,7 +104,8 @@ pub fn connection_between(one: Endpoint, other: Endpoint, blocks: Blocks) -> Con
 
   (lower, higher) = lower_first(one, other)
   is_higher = is_subscriber(higher.address, blocks) and not is_subscriber(lower.address, blocks)
-  if is_higher { Connection.new(higher, lower) } else { Connection.new(lower, higher) }
+  (subscriber, server) = if is_higher { (higher, lower) } else { (lower, higher) }
+  Connection { subscriber, server }
 }
 
 pub proof fn directions_share_a_connection(one: Endpoint, other: Endpoint, blocks: Blocks) {

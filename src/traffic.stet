@@ -116,7 +116,7 @@ fn make_up_connection(number: Int, edit rng: random.Rng) -> Connection {
   }
 
   server = Endpoint { address: first_server + u32(rng.below(server_count)), port: 443 }
-  Connection.new(subscriber, server)
+  Connection { subscriber, server }
 }
 
 // Visits the record of every connection, even one that has sent nothing.
