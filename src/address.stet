@@ -6,9 +6,7 @@ pub data Endpoint { address: u32, port: u16 }
 
 pub Endpoint is Ordered
 
-pub Endpoint is Shown {
-  fn text(self) -> Text { "{dotted(@address)}:{@port}" }
-}
+pub fn Endpoint.text(self) -> Text { "{dotted(@address)}:{@port}" }
 
 pub fn lower_first(one: Endpoint, other: Endpoint) -> (Endpoint, Endpoint) {
   if other < one { (other, one) } else { (one, other) }

@@ -1,4 +1,4 @@
-expect "{Endpoint { address: 0x6440_01ff, port: 49_152 }}" == "100.64.1.255:49152"
+expect Endpoint { address: 0x6440_01ff, port: 49_152 }.text() == "100.64.1.255:49152"
 
 test "an address reads back as it was written" (address: u32) {
   expect parse_address(dotted(address)) == address

@@ -51,7 +51,7 @@ fn subscriber_end(one: Str, one_port: u16, other: Str, other_port: u16) -> Text 
   b = Endpoint { address: address_of(other), port: other_port }
   connection = connection_between(a, b, blocks)
   expect connection_between(b, a, blocks) == connection
-  "{connection.subscriber}"
+  connection.subscriber.text()
 }
 
 test subscriber_end {

@@ -28,7 +28,8 @@ pub fn leave_lines(
   for packet in batch {
     connection = connections_by_bucket[packet.bucket()][packet.slot()]
     lines.add("{policy.title} leave worker={worker} bucket={packet.bucket()} ")
-    lines.add("subscriber={connection.subscriber} server={connection.server} ")
+    lines.add("subscriber={connection.subscriber.text()} ")
+    lines.add("server={connection.server.text()} ")
     lines.add("sequence={packet.sequence} bytes={packet.size()}\n")
   }
 

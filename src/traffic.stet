@@ -95,7 +95,7 @@ pub fn connections_by_bucket(recipe: Recipe, bucket_count: BucketCount) -> List<
 // A connection's slot is its place among its bucket's visits. So `Traffic.new` and
 // `connections_by_bucket` both have to go by this, or subscribers would pay for each other's bytes,
 // and the audit wouldn't notice.
-fn make_up_connections(
+inline fn make_up_connections(
   recipe: Recipe,
   bucket_count: BucketCount,
   visit: fn(BucketId, Connection),
