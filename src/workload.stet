@@ -1,5 +1,5 @@
-// The packets that every policy is given. Only this module treats made-up traffic and a replay
-// differently.
+// The packets that every policy is given. Once main has loaded them, only this module asks whether
+// they're made up or replayed.
 import ./billing { Bill }
 import ./capture { Capture }
 import ./packet { Connection, Packet }
