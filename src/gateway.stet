@@ -85,6 +85,9 @@ pub fn ignore_move(_move: Move) {}
 pub fn ignore_batch(_worker: WorkerId, _batch: [Packet]) {}
 
 fn start_workers(scenario: Scenario, bucket_sizes: [Size]) {
+  // Only the front sends to a queue or closes one, so its claims cover all that the workers get.
+  claim never uses Inboxes
+
   for id in 0..scenario.workers {
     worker = Worker.new(id, scenario, bucket_sizes)
     if not Threads.start(worker) { fail ThreadRefused { worker: id } }
